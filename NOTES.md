@@ -1,0 +1,13 @@
+# Notes
+
+## Open questions about the spec
+- **Can a weight be negative?** "Whole number" is read as 0 or more, and a negative weight is refused. With negative weights the problem is NP-hard, and a minimum cut can't solve it.
+- **What do forced nodes do to the layers?** They all go in the first layer, which is the densest set that has them, and they count toward its size. The spec promises full coverage and falling densities only without forced nodes, but on this reading both hold with them too.
+
+## Rules that must always hold
+1. No set that has my forced nodes is denser than the one that I'm given, and that one has them all.
+2. The density that I'm told is exactly the set's weight divided by its size. A later layer's weight includes its edges to the layers before it.
+3. When several sets tie for densest, I get their union.
+4. Each later layer is the densest part of what was left, with ties united in the same way.
+5. Every node is in exactly one layer, and the layers' densities strictly fall.
+6. A valid graph is never refused, and an invalid one never gets an answer.
