@@ -1,0 +1,31 @@
+// Exact fractions, for densities.
+
+// A fraction is always in lowest terms, so `==` compares values.
+pub data Fraction { numerator: Int, denominator: Int }
+  where numerator >= 0, denominator > 0, numerator.gcd(denominator) == 1
+
+// Prints as "7/3", or as "2" for a whole number.
+Fraction is Shown {
+  fn text(self) -> Text {
+    if @denominator == 1 { "{@numerator}" } else { "{@numerator}/{@denominator}" }
+  }
+}
+
+// Returns numerator / denominator in lowest terms.
+pub fn Fraction.new(numerator: Int, denominator: Int) -> Fraction {
+  require numerator >= 0, denominator > 0
+  claim result.numerator * denominator == numerator * result.denominator
+
+  divisor = numerator.gcd(denominator)
+  Fraction { numerator: numerator / divisor, denominator: denominator / divisor }
+}
+
+// Compares two fractions exactly.
+pub fn Fraction.is_below(self, other: Fraction) -> Bool {
+  claim result == (@numerator * other.denominator < other.numerator * @denominator)
+
+  i128(@numerator) * other.denominator < i128(other.numerator) * @denominator
+}
+
+// An approximation, for display. Different fractions can have the same one.
+pub fn Fraction.to_float(self) -> F64 { F64(@numerator) / F64(@denominator) }
