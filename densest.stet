@@ -4,5 +4,8 @@
 pub module
 
 import ./fraction
+import ./input
 
+pub type Edge = input.Edge
 pub type Fraction = fraction.Fraction
+pub type Problem = input.Problem

@@ -1,0 +1,53 @@
+// What a caller supplies, and why it may be refused.
+
+// An undirected edge. Edges between the same two nodes add up, and one from a node to itself counts
+// once.
+pub data Edge { a: Int, b: Int, weight: Int = 1 }
+
+// An `edge` here is a position in the caller's list of edges.
+pub type Problem =
+  | unknown_node(edge: Int, node: Int)
+  | negative_weight(edge: Int, weight: Int)
+  | unknown_forced_node(Int)
+  | too_heavy
+
+Problem is Shown {
+  fn text(self) -> LogLine {
+    match self {
+      :unknown_node(edge, node) => "edge {edge} ends at node {node}, which isn't in the graph"
+      :negative_weight(edge, weight) => "edge {edge} has the negative weight {weight}"
+      :unknown_forced_node(node) => "forced node {node} isn't in the graph"
+      :too_heavy => "the weights add up to more than {Int.max_value()}"
+    }
+  }
+}
+
+pub spec fn is_graph(node_count: Int, edges: [Edge]) -> Bool {
+  every edge in edges {
+    0 <= edge.a < node_count and 0 <= edge.b < node_count and edge.weight >= 0
+  }
+}
+
+// The total weight has to fit in an Int, since it may be a density's numerator.
+pub spec fn is_valid(node_count: Int, edges: [Edge], forced: [Int]) -> Bool {
+  is_graph(node_count, edges)
+    and edges.sum(edge => edge.weight) <= Int.max_value()
+    and every node in forced { 0 <= node < node_count }
+}
+
+pub fn validate(node_count: Size, edges: [Edge], forced: [Int]) fails Problem {
+  claim succeeds == is_valid(node_count, edges, forced)
+
+  var total: i128 = 0
+  for at, edge in edges {
+    if not 0 <= edge.a < node_count { fail :unknown_node(at, edge.a) }
+    if not 0 <= edge.b < node_count { fail :unknown_node(at, edge.b) }
+    if edge.weight < 0 { fail :negative_weight(at, edge.weight) }
+    total += edge.weight
+  }
+
+  if total > Int.max_value() { fail :too_heavy }
+  for node in forced {
+    if not 0 <= node < node_count { fail :unknown_forced_node(node) }
+  }
+}
