@@ -1,0 +1,194 @@
+// Tests a candidate density with a minimum cut.
+//
+// Each edge's weight is shared between its two ends, and a node's load is all that it holds. Weight
+// flows from nodes whose load is above the candidate to those whose load is below it. Once no more
+// can flow, the nodes that have no way to pass any on are the dense side of a minimum cut.
+//
+// The flow is found by push-relabel, highest label first. The graph library's max_flow won't do,
+// since its capacities are u32s, and these are weights times the candidate's denominator.
+
+import ./fraction { Fraction }
+import ./input { Edge }
+
+// Flags the largest set S that maximizes weight(S) - candidate * size(S), where the weight of S is
+// that of the edges inside it plus the `own_weights` of its nodes.
+pub fn minimum_cut(own_weights: [Int], edges: [Edge], candidate: Fraction) -> List<Bool> {
+  var network = Network(own_weights, edges, candidate)
+  network.maximize_flow()
+  network.labels.map(label => label == network.cut_off)
+}
+
+// One end of an edge. `share` is how much of the edge this end holds, and so could pass to
+// `target`, and `opposite` is the position of the other end's arc.
+data Arc { target: Int, opposite: Int, share: i128 }
+
+// Every amount is scaled by the candidate's denominator, which makes it a whole number.
+type Network {
+  // A node's arcs are those in first_arc[node]..first_arc[node + 1].
+  arcs: List<Arc>,
+  first_arc: List<Int>,
+  // Each node's load less the candidate. A node has room if this is negative.
+  excess: List<i128>,
+  // A lower bound on each node's distance from one that has room.
+  labels: List<Int>,
+  // The label of a node that can't reach one that has room.
+  cut_off: Size,
+}
+
+fn Network.new(own_weights: [Int], edges: [Edge], candidate: Fraction) -> Network {
+  node_count = own_weights.size
+  scale = i128(candidate.denominator)
+  var excess = own_weights.map(weight => scale * weight - candidate.numerator)
+
+  // Each entry starts at the end of its node's arcs, and moves back as they're filled in.
+  var first_arc = List.filled(node_count + 1, 0)
+  for edge in edges {
+    first_arc[edge.a] += 1
+    first_arc[edge.b] += 1
+  }
+
+  for node in 0..node_count { first_arc[node + 1] += first_arc[node] }
+
+  var arcs = List.filled(2 * edges.size, Arc { target: 0, opposite: 0, share: 0 })
+  for edge in edges {
+    whole = scale * edge.weight
+    share = whole / 2
+    excess[edge.a] += share
+    excess[edge.b] += whole - share
+    first_arc[edge.a] -= 1
+    from_a = first_arc[edge.a]
+    first_arc[edge.b] -= 1
+    from_b = first_arc[edge.b]
+    arcs[from_a] = Arc { target: edge.b, opposite: from_b, share }
+    arcs[from_b] = Arc { target: edge.a, opposite: from_a, share: whole - share }
+  }
+
+  Network { arcs, first_arc, excess, labels: List.filled(node_count, 0), cut_off: node_count }
+}
+
+// Moves weight until every node with an excess is cut off. It leaves the labels exact.
+fn Network.maximize_flow(edit self) {
+  loop {
+    var round = @start_round()
+    if round.active.highest < 0 { return }
+
+    // Labels drift below the true distances, so they're measured again after about as much work as
+    // measuring them takes.
+    while round.work <= @arcs.size + @labels.size and round.active.pop_highest() is some(node) {
+      @discharge(node, edit round)
+    }
+  }
+}
+
+// Sets each label to the exact distance, by a breadth-first search from the nodes that have room.
+fn Network.start_round(edit self) -> Round {
+  var reached = List<Int>()
+  for node, excess in @excess {
+    @labels[node] = if excess < 0 { 0 } else { @cut_off }
+    if excess < 0 { reached.push(node) }
+  }
+
+  var round = Round(@first_arc[..@labels.size]), done = 0
+  while reached.get(done) is some(node) {
+    done += 1
+    label = @labels[node]
+    round.record_label(node, label)
+    if @excess[node] > 0 { round.active.push(node, label) }
+    for arc in @arcs[@first_arc[node]..@first_arc[node + 1]] {
+      if @labels[arc.target] == @cut_off and @arcs[arc.opposite].share > 0 {
+        @labels[arc.target] = label + 1
+        reached.push(arc.target)
+      }
+    }
+  }
+
+  round
+}
+
+// Pushes a node's excess to neighbors with a lower label, until it has none or is cut off.
+fn Network.discharge(edit self, node: Int, edit round: Round) {
+  while @labels[node] < @cut_off {
+    lower = @labels[node] - 1
+    for at in round.next_arc[node]..@first_arc[node + 1] {
+      arc = @arcs[at]
+      if arc.share == 0 or @labels[arc.target] != lower { continue }
+      amount = min(@excess[node], arc.share)
+      @arcs[at].share -= amount
+      @arcs[arc.opposite].share += amount
+      @excess[node] -= amount
+      @excess[arc.target] += amount
+      if 0 < @excess[arc.target] <= amount { round.active.push(arc.target, lower) }
+      if @excess[node] == 0 {
+        round.next_arc[node] = at
+        return
+      }
+    }
+
+    @relabel(node, edit round)
+  }
+}
+
+// Raises a node's label to just above that of the lowest neighbor that it can push to.
+fn Network.relabel(edit self, node: Int, edit round: Round) {
+  old_label = @labels[node]
+  if round.label_counts[old_label] == 1 { return @cut_off_from(old_label, edit round) }
+
+  var label: Int = @cut_off
+  arcs = @arcs[@first_arc[node]..@first_arc[node + 1]]
+  for arc in arcs {
+    if arc.share > 0 { label = min(label, @labels[arc.target] + 1) }
+  }
+
+  @labels[node] = label
+  round.label_counts[old_label] -= 1
+  if label < @cut_off { round.record_label(node, label) }
+  round.next_arc[node] = @first_arc[node]
+  round.work += arcs.size + 1
+}
+
+// When the last node leaves a label, nothing above that gap has a way down.
+fn Network.cut_off_from(edit self, gap: Int, edit round: Round) {
+  while round.labeled.pop_highest(gap) is some(node) {
+    label = replace(edit @labels[node], @cut_off)
+    if label < @cut_off { round.label_counts[label] -= 1 }
+  }
+}
+
+// What push-relabel keeps track of between two measurements of the labels.
+type Round {
+  // The first arc that each node may still be able to push along.
+  next_arc: List<Int>,
+  label_counts: List<Int>,
+  // Each node, under every label that it has had. Labels only rise.
+  labeled: Buckets = Buckets {},
+  // The nodes that have an excess to push.
+  active: Buckets = Buckets {},
+  work: Int = 0,
+}
+
+fn Round.new(first_arc: [Int]) -> Round {
+  Round { next_arc: first_arc, label_counts: List.filled(first_arc.size, 0) }
+}
+
+fn Round.record_label(edit self, node: Int, label: Int) {
+  @label_counts[label] += 1
+  @labeled.push(node, label)
+}
+
+// A stack of nodes for each label. Those above `highest` are empty.
+type Buckets { stacks: List<List<Int>> = [], highest: Int = -1 }
+
+fn Buckets.push(edit self, node: Int, label: Int) {
+  while @stacks.size <= label { @stacks.push([]) }
+  @stacks[label].push(node)
+  @highest = max(@highest, label)
+}
+
+fn Buckets.pop_highest(edit self, lowest_label: Int = 0) -> Int? {
+  while @highest >= lowest_label {
+    if @stacks[@highest].pop() is some(node) { return node }
+    @highest -= 1
+  }
+
+  none
+}

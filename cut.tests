@@ -1,0 +1,49 @@
+const triangle_with_tail = [
+  Edge { a: 0, b: 1, weight: 2 },
+  Edge { a: 1, b: 2, weight: 2 },
+  Edge { a: 2, b: 0, weight: 2 },
+  Edge { a: 2, b: 3 },
+]
+
+fn dense_side(candidate: Fraction) -> List<Bool> {
+  minimum_cut([0, 0, 0, 0], triangle_with_tail, candidate)
+}
+
+test "the dense side shrinks as the candidate rises, and keeps nodes that just break even" {
+  expect dense_side(Fraction(1, 1)) == [true, true, true, true]
+  expect dense_side(Fraction(101, 100)) == [true, true, true, false]
+  expect dense_side(Fraction(2, 1)) == [true, true, true, false]
+  expect dense_side(Fraction(201, 100)) == [false, false, false, false]
+}
+
+type Node = Int where 0 <= it < 6
+type Small = Int where 0 <= it <= 9
+
+test "the cut is the largest of the best sets" (
+  own: [Small; 6],
+  links: List<(Node, Node, Small)>,
+  numerator: u8,
+  denominator: Small,
+) {
+  candidate = Fraction(numerator, denominator + 1)
+  var best_gain = 0, best_set = 0
+  for set in 0..64 {
+    var gain = 0
+    for node, weight in own {
+      if has(set, node) { gain += weight * candidate.denominator - candidate.numerator }
+    }
+
+    for (a, b, weight) in links {
+      if has(set, a) and has(set, b) { gain += weight * candidate.denominator }
+    }
+
+    if gain > best_gain { (best_gain, best_set) = (gain, set) }
+    if gain == best_gain { best_set |= set }
+  }
+
+  edges = links.map(((a, b, weight)) => Edge { a, b, weight })
+  cut = minimum_cut(own.map(weight => Int(weight)), edges, candidate)
+  expect cut == List.filled_by(6, node => has(best_set, node))
+}
+
+fn has(set: Int, node: Int) -> Bool { (set >> node) & 1 == 1 }
