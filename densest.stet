@@ -1,11 +1,29 @@
 // Finds the set of a graph's nodes that has the most edge weight per node, exactly, and divides
-// the rest into layers of falling density.
+// the rest into layers of falling density. Nodes are numbered from 0.
 
 pub module
 
 import ./fraction
-import ./input
+import ./input { validate }
+import ./layer
+import ./search { search }
 
 pub type Edge = input.Edge
 pub type Fraction = fraction.Fraction
+pub type Layer = layer.Layer
 pub type Problem = input.Problem
+
+// Returns the densest set, or the union of those that tie. That's the first of `layers`, and takes
+// less time to find. It fails with :no_nodes if the graph is empty.
+pub fn find(node_count: Size, edges: [Edge]) -> Layer fails Problem {
+  validate(node_count, edges, [])
+  if node_count == 0 { fail :no_nodes }
+  search(node_count, edges, :first_layer)[0]
+}
+
+// Divides all the nodes into layers, densest first. Each is the densest set of the nodes that are
+// left, counting its edges to the layers before it.
+pub fn layers(node_count: Size, edges: [Edge]) -> List<Layer> fails Problem {
+  validate(node_count, edges, [])
+  search(node_count, edges, :all_layers)
+}

@@ -10,6 +10,7 @@ pub type Problem =
   | negative_weight(edge: Int, weight: Int)
   | unknown_forced_node(Int)
   | too_heavy
+  | no_nodes
 
 Problem is Shown {
   fn text(self) -> LogLine {
@@ -18,6 +19,7 @@ Problem is Shown {
       :negative_weight(edge, weight) => "edge {edge} has the negative weight {weight}"
       :unknown_forced_node(node) => "forced node {node} isn't in the graph"
       :too_heavy => "the weights add up to more than {Int.max_value()}"
+      :no_nodes => "a graph with no nodes has no densest set"
     }
   }
 }

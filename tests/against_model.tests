@@ -1,0 +1,36 @@
+import densest { Edge }
+import random
+import ./model
+
+fn expect_agreement(node_count: Size, edges: [Edge]) {
+  expected = model.layers(node_count, edges)
+  expect densest.layers(node_count, edges) == expected
+  expect densest.find(node_count, edges) == expected[0]
+}
+
+test "every simple graph of five nodes" {
+  for chosen in 0..1 << 10 {
+    var edges = List<Edge>(), bits = chosen
+    for a in 0..5 {
+      for b in 0..a {
+        if bits & 1 == 1 { edges.push(Edge { a, b }) }
+        bits >>= 1
+      }
+    }
+
+    expect_agreement(5, edges)
+  }
+}
+
+// Light weights make ties, and the heaviest overflow an Int once they're scaled.
+test "random graphs with loops and repeated edges" (seed: u64) {
+  var rng = random.new(seed)
+  for heaviest in [1, 3, 1000, Int.max_value() / 20] {
+    node_count = 1 + rng.below(9)
+    edges = List.filled_by(rng.below(21), _ => {
+      Edge { a: rng.below(node_count), b: rng.below(node_count), weight: rng.below(heaviest + 1) }
+    })
+
+    expect_agreement(node_count, edges)
+  }
+}

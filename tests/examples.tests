@@ -1,0 +1,50 @@
+// Cases that were worked out by hand.
+import densest { Edge, Fraction, Layer }
+
+fn edges_of(triples: [(Int, Int, Int)]) -> List<Edge> {
+  triples.map(((a, b, weight)) => Edge { a, b, weight })
+}
+
+fn summary(layers: [Layer]) -> Text {
+  layers.map(layer => "{layer.nodes} at {layer.density}").join(", ")
+}
+
+// Node 4 has no edges.
+const triangle_with_tail = edges_of([(0, 1, 3), (1, 2, 2), (2, 0, 2), (2, 3, 1)])
+
+test "a later layer counts its edges to the earlier ones" {
+  expect densest.find(5, triangle_with_tail)
+    == Layer { nodes: [0, 1, 2], weight: 7, density: Fraction(7, 3) }
+  expect summary(densest.layers(5, triangle_with_tail)) == "[0, 1, 2] at 7/3, [3] at 1, [4] at 0"
+}
+
+test "sets that tie are united, even if they aren't connected" {
+  edges = edges_of([(0, 5, 2), (1, 2, 1), (2, 3, 1), (3, 1, 1), (4, 6, 1), (7, 8, 1)])
+  expect summary(densest.layers(9, edges)) == "[0, 1, 2, 3, 5] at 1, [4, 6, 7, 8] at 1/2"
+}
+
+test "a loop counts once, and repeated edges add up" {
+  edges = edges_of([(0, 0, 2), (1, 2, 3), (2, 1, 2)])
+  expect summary(densest.layers(3, edges)) == "[1, 2] at 5/2, [0] at 2"
+}
+
+test "a graph with no weight is one layer" {
+  expect summary(densest.layers(3, [])) == "[0, 1, 2] at 0"
+  expect summary(densest.layers(3, edges_of([(0, 1, 0)]))) == "[0, 1, 2] at 0"
+}
+
+test "a graph with no nodes has no layers" {
+  expect densest.layers(0, []).is_empty()
+  expect densest.find(0, []) fails :no_nodes
+}
+
+test "the smallest difference is seen at the largest total weight" {
+  half = Int.max_value() / 2
+  expect densest.layers(5, edges_of([(0, 1, half), (2, 3, half + 1)])).map(layer => layer.density)
+    == [Fraction(half + 1, 2), Fraction(half, 2), Fraction(0, 1)]
+}
+
+test "an invalid graph gets no answer" {
+  expect densest.find(3, triangle_with_tail) fails :unknown_node(3, 3)
+  expect densest.layers(2, edges_of([(0, 1, -1)])) fails :negative_weight(0, -1)
+}

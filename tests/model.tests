@@ -1,0 +1,45 @@
+// The spec, followed word for word by trying every set. It calls none of the package's functions.
+// A set has a bit for each node.
+import densest { Edge, Fraction, Layer }
+
+pub fn layers(node_count: Size, edges: [Edge]) -> List<Layer> {
+  everything = (1 << node_count) - 1
+  var found = List<Layer>(), taken = 0
+  while taken != everything {
+    var union = 0, best_weight = -1, best_size = 1
+    for set in 1..=everything {
+      if set & taken != 0 { continue }
+      (weight, size) = (added_weight(edges, taken, set), members(node_count, set).size)
+      lead = i128(weight) * best_size - i128(best_weight) * size
+      if lead > 0 { (union, best_weight, best_size) = (set, weight, size) }
+      if lead == 0 { union |= set }
+    }
+
+    nodes = members(node_count, union)
+    weight = added_weight(edges, taken, union)
+    found.push(Layer { nodes, weight, density: lowest_terms(weight, nodes.size) })
+    taken |= union
+  }
+
+  found
+}
+
+fn has(set: Int, node: Int) -> Bool { (set >> node) & 1 == 1 }
+
+fn members(node_count: Size, set: Int) -> List<Int> {
+  List<Int>.filled_by(node_count, node => node).filter(node => has(set, node))
+}
+
+fn weight_inside(edges: [Edge], set: Int) -> Int {
+  edges.sum(edge => if has(set, edge.a) and has(set, edge.b) { edge.weight } else { 0 })
+}
+
+fn added_weight(edges: [Edge], taken: Int, set: Int) -> Int {
+  weight_inside(edges, taken | set) - weight_inside(edges, taken)
+}
+
+fn lowest_terms(weight: Int, size: Int) -> Fraction {
+  var divisor = size
+  while weight % divisor != 0 or size % divisor != 0 { divisor -= 1 }
+  Fraction { numerator: weight / divisor, denominator: size / divisor }
+}
