@@ -13,17 +13,18 @@ pub type Fraction = fraction.Fraction
 pub type Layer = layer.Layer
 pub type Problem = input.Problem
 
-// Returns the densest set, or the union of those that tie. That's the first of `layers`, and takes
-// less time to find. It fails with :no_nodes if the graph is empty.
-pub fn find(node_count: Size, edges: [Edge]) -> Layer fails Problem {
-  validate(node_count, edges, [])
+// Returns the densest set that has all the `forced` nodes, or the union of those that tie. That's
+// the first of `layers`, and takes less time to find. It fails with :no_nodes if the graph is
+// empty.
+pub fn find(node_count: Size, edges: [Edge], forced: [Int] = []) -> Layer fails Problem {
+  validate(node_count, edges, forced)
   if node_count == 0 { fail :no_nodes }
-  search(node_count, edges, :first_layer)[0]
+  search(node_count, edges, forced, :first_layer)[0]
 }
 
 // Divides all the nodes into layers, densest first. Each is the densest set of the nodes that are
-// left, counting its edges to the layers before it.
-pub fn layers(node_count: Size, edges: [Edge]) -> List<Layer> fails Problem {
-  validate(node_count, edges, [])
-  search(node_count, edges, :all_layers)
+// left, counting its edges to the layers before it. The first has all the `forced` nodes.
+pub fn layers(node_count: Size, edges: [Edge], forced: [Int] = []) -> List<Layer> fails Problem {
+  validate(node_count, edges, forced)
+  search(node_count, edges, forced, :all_layers)
 }

@@ -2,10 +2,10 @@ import densest { Edge }
 import random
 import ./model
 
-fn expect_agreement(node_count: Size, edges: [Edge]) {
-  expected = model.layers(node_count, edges)
-  expect densest.layers(node_count, edges) == expected
-  expect densest.find(node_count, edges) == expected[0]
+fn expect_agreement(node_count: Size, edges: [Edge], forced: [Int] = []) {
+  expected = model.layers(node_count, edges, forced)
+  expect densest.layers(node_count, edges, forced) == expected
+  expect densest.find(node_count, edges, forced) == expected[0]
 }
 
 test "every simple graph of five nodes" {
@@ -19,6 +19,8 @@ test "every simple graph of five nodes" {
     }
 
     expect_agreement(5, edges)
+    expect_agreement(5, edges, [2])
+    expect_agreement(5, edges, [4, 0])
   }
 }
 
@@ -32,5 +34,7 @@ test "random graphs with loops and repeated edges" (seed: u64) {
     })
 
     expect_agreement(node_count, edges)
+    forced = List.filled_by(1 + rng.below(4), _ => rng.below(node_count))
+    expect_agreement(node_count, edges, forced)
   }
 }

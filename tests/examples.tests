@@ -44,7 +44,25 @@ test "the smallest difference is seen at the largest total weight" {
     == [Fraction(half + 1, 2), Fraction(half, 2), Fraction(0, 1)]
 }
 
+test "a forced node joins the first layer, and counts toward its size" {
+  expect summary(densest.layers(5, triangle_with_tail, forced: [4]))
+    == "[0, 1, 2, 4] at 7/4, [3] at 1"
+}
+
+test "forced nodes can lower the density enough for others to be worth adding" {
+  expect densest.find(8, triangle_with_tail, forced: [4, 5, 6]).nodes == [0, 1, 2, 4, 5, 6]
+
+  // With four, the density is 1 whether or not the tail is in.
+  expect densest.find(8, triangle_with_tail, forced: [4, 5, 6, 7]).nodes == [0, 1, 2, 3, 4, 5, 6, 7]
+}
+
+test "every node can be forced, in any order and more than once" {
+  layers = densest.layers(5, triangle_with_tail, forced: [4, 2, 2, 0, 1, 3])
+  expect summary(layers) == "[0, 1, 2, 3, 4] at 8/5"
+}
+
 test "an invalid graph gets no answer" {
   expect densest.find(3, triangle_with_tail) fails :unknown_node(3, 3)
   expect densest.layers(2, edges_of([(0, 1, -1)])) fails :negative_weight(0, -1)
+  expect densest.layers(5, triangle_with_tail, forced: [5]) fails :unknown_forced_node(5)
 }

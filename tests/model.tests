@@ -2,13 +2,13 @@
 // A set has a bit for each node.
 import densest { Edge, Fraction, Layer }
 
-pub fn layers(node_count: Size, edges: [Edge]) -> List<Layer> {
+pub fn layers(node_count: Size, edges: [Edge], forced: [Int]) -> List<Layer> {
   everything = (1 << node_count) - 1
   var found = List<Layer>(), taken = 0
   while taken != everything {
     var union = 0, best_weight = -1, best_size = 1
     for set in 1..=everything {
-      if set & taken != 0 { continue }
+      if set & taken != 0 or not forced.all(node => has(taken | set, node)) { continue }
       (weight, size) = (added_weight(edges, taken, set), members(node_count, set).size)
       lead = i128(weight) * best_size - i128(best_weight) * size
       if lead > 0 { (union, best_weight, best_size) = (set, weight, size) }
