@@ -1,0 +1,30 @@
+// Times the package on a graph of each shape. Its argument is the number of nodes.
+import densest
+import ./shapes { Shape }
+
+fn main() -> u8 {
+  node_count = requested_size() else {
+    Log.line("usage: bench NODES")
+    return 2
+  }
+
+  for shape in Shape.all {
+    edges = shape.edges(node_count)
+    start = Clock.monotonic()
+    best = densest.find(node_count, edges)
+    found = Clock.monotonic()
+    layers = densest.layers(node_count, edges)
+    divided = Clock.monotonic()
+    Console.print("{shape.name}, with {edges.size} edges")
+    Console.print("  find: {best.nodes.size} nodes in {(found - start).ms()} ms")
+    Console.print("  layers: {layers.size} in {(divided - found).ms()} ms")
+    _ = Stdout.flush()
+  }
+
+  0
+}
+
+fn requested_size() -> Size? {
+  [argument] = Env.args() else return none
+  Size.of(try argument.to_int())
+}

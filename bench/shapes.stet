@@ -1,0 +1,39 @@
+// Large graphs of the shapes that are common, or hard for a flow algorithm.
+import densest { Edge }
+import random
+
+pub type Shape = scattered | hubs | grid | weighted_grid | tree | path | rising_path | star
+
+// Returns the edges of a graph of `node_count` nodes.
+pub fn Shape.edges(self, node_count: Size) -> List<Edge> {
+  var rng = random.new(1), edges = List<Edge>()
+  width = node_count.isqrt()
+  for a in 1..node_count {
+    match self {
+      :scattered => for _ in 0..5 {
+        edges.push(Edge { a, b: rng.below(node_count), weight: 1 + rng.below(1000) })
+      }
+      // A node that has many edges tends to get more, as in a social network.
+      :hubs => for _ in 0..1 + rng.below(9) {
+        earlier = rng.choice(edges) else Edge { a: 0, b: 0 }
+        edges.push(Edge { a, b: if rng.chance(0.5) { earlier.a } else { earlier.b } })
+      }
+      :grid | :weighted_grid => {
+        heaviest = if self is :grid { 1 } else { 1000 }
+        if a % width > 0 {
+          edges.push(Edge { a, b: a - 1, weight: 1 + rng.below(heaviest) })
+        }
+
+        if a >= width {
+          edges.push(Edge { a, b: a - width, weight: 1 + rng.below(heaviest) })
+        }
+      }
+      :tree => edges.push(Edge { a, b: rng.below(a) })
+      :path => edges.push(Edge { a, b: a - 1 })
+      :rising_path => edges.push(Edge { a, b: a - 1, weight: a })
+      :star => edges.push(Edge { a, b: 0 })
+    }
+  }
+
+  edges
+}
