@@ -4,7 +4,7 @@
 // flows from nodes whose load is above the candidate to those whose load is below it. Once no more
 // can flow, the nodes that have no way to pass any on are the dense side of a minimum cut.
 //
-// The flow is found by push-relabel, highest label first. The graph library's max_flow won't do,
+// The flow is found by push-relabel. The graph library's max_flow won't do,
 // since its capacities are u32s, and these are weights times the candidate's denominator.
 
 import ./fraction { Fraction }
@@ -33,6 +33,16 @@ type Network {
   labels: List<Int>,
   // The label of a node that can't reach one that has room.
   cut_off: Size,
+}
+
+// What push-relabel keeps track of between two measurements of the labels.
+type Round {
+  // The first arc that each node may still be able to push along.
+  next_arc: List<Int>,
+  // The nodes that have an excess to push. They take turns, since always choosing the highest label
+  // was over ten times slower on long, thin graphs.
+  active: Deque<Int> = Deque(),
+  work: Int = 0,
 }
 
 fn Network.new(own_weights: [Int], edges: [Edge], candidate: Fraction) -> Network {
@@ -70,11 +80,11 @@ fn Network.new(own_weights: [Int], edges: [Edge], candidate: Fraction) -> Networ
 fn Network.maximize_flow(edit self) {
   loop {
     var round = @start_round()
-    if round.active.highest < 0 { return }
+    if round.active.is_empty() { return }
 
     // Labels drift below the true distances, so they're measured again after about as much work as
     // measuring them takes.
-    while round.work <= @arcs.size + @labels.size and round.active.pop_highest() is some(node) {
+    while round.work <= @arcs.size + @labels.size and round.active.pop_front() is some(node) {
       @discharge(node, edit round)
     }
   }
@@ -88,15 +98,13 @@ fn Network.start_round(edit self) -> Round {
     if excess < 0 { reached.push(node) }
   }
 
-  var round = Round(@first_arc[..@labels.size]), done = 0
+  var round = Round { next_arc: @first_arc }, done = 0
   while reached.get(done) is some(node) {
     done += 1
-    label = @labels[node]
-    round.record_label(node, label)
-    if @excess[node] > 0 { round.active.push(node, label) }
+    if @excess[node] > 0 { round.active.push_front(node) }
     for arc in @arcs[@first_arc[node]..@first_arc[node + 1]] {
       if @labels[arc.target] == @cut_off and @arcs[arc.opposite].share > 0 {
-        @labels[arc.target] = label + 1
+        @labels[arc.target] = @labels[node] + 1
         reached.push(arc.target)
       }
     }
@@ -117,7 +125,7 @@ fn Network.discharge(edit self, node: Int, edit round: Round) {
       @arcs[arc.opposite].share += amount
       @excess[node] -= amount
       @excess[arc.target] += amount
-      if 0 < @excess[arc.target] <= amount { round.active.push(arc.target, lower) }
+      if 0 < @excess[arc.target] <= amount { round.active.push_back(arc.target) }
       if @excess[node] == 0 {
         round.next_arc[node] = at
         return
@@ -130,9 +138,6 @@ fn Network.discharge(edit self, node: Int, edit round: Round) {
 
 // Raises a node's label to just above that of the lowest neighbor that it can push to.
 fn Network.relabel(edit self, node: Int, edit round: Round) {
-  old_label = @labels[node]
-  if round.label_counts[old_label] == 1 { return @cut_off_from(old_label, edit round) }
-
   var label: Int = @cut_off
   arcs = @arcs[@first_arc[node]..@first_arc[node + 1]]
   for arc in arcs {
@@ -140,55 +145,6 @@ fn Network.relabel(edit self, node: Int, edit round: Round) {
   }
 
   @labels[node] = label
-  round.label_counts[old_label] -= 1
-  if label < @cut_off { round.record_label(node, label) }
   round.next_arc[node] = @first_arc[node]
   round.work += arcs.size + 1
-}
-
-// When the last node leaves a label, nothing above that gap has a way down.
-fn Network.cut_off_from(edit self, gap: Int, edit round: Round) {
-  while round.labeled.pop_highest(gap) is some(node) {
-    label = replace(edit @labels[node], @cut_off)
-    if label < @cut_off { round.label_counts[label] -= 1 }
-  }
-}
-
-// What push-relabel keeps track of between two measurements of the labels.
-type Round {
-  // The first arc that each node may still be able to push along.
-  next_arc: List<Int>,
-  label_counts: List<Int>,
-  // Each node, under every label that it has had. Labels only rise.
-  labeled: Buckets = Buckets {},
-  // The nodes that have an excess to push.
-  active: Buckets = Buckets {},
-  work: Int = 0,
-}
-
-fn Round.new(first_arc: [Int]) -> Round {
-  Round { next_arc: first_arc, label_counts: List.filled(first_arc.size, 0) }
-}
-
-fn Round.record_label(edit self, node: Int, label: Int) {
-  @label_counts[label] += 1
-  @labeled.push(node, label)
-}
-
-// A stack of nodes for each label. Those above `highest` are empty.
-type Buckets { stacks: List<List<Int>> = [], highest: Int = -1 }
-
-fn Buckets.push(edit self, node: Int, label: Int) {
-  while @stacks.size <= label { @stacks.push([]) }
-  @stacks[label].push(node)
-  @highest = max(@highest, label)
-}
-
-fn Buckets.pop_highest(edit self, lowest_label: Int = 0) -> Int? {
-  while @highest >= lowest_label {
-    if @stacks[@highest].pop() is some(node) { return node }
-    @highest -= 1
-  }
-
-  none
 }

@@ -2,7 +2,18 @@
 import densest { Edge }
 import random
 
-pub type Shape = scattered | hubs | grid | weighted_grid | tree | path | rising_path | star
+pub type Shape =
+  | scattered
+  | hubs
+  | grid
+  | weighted_grid
+  | tree
+  | deep_tree
+  | ribbon
+  | path
+  | noisy_path
+  | rising_path
+  | star
 
 // Returns the edges of a graph of `node_count` nodes.
 pub fn Shape.edges(self, node_count: Size) -> List<Edge> {
@@ -29,6 +40,9 @@ pub fn Shape.edges(self, node_count: Size) -> List<Edge> {
         }
       }
       :tree => edges.push(Edge { a, b: rng.below(a) })
+      :deep_tree => edges.push(Edge { a, b: max(0, a - 1 - rng.below(3)) })
+      :ribbon => for _ in 0..3 { edges.push(Edge { a, b: max(0, a - 1 - rng.below(9)) }) }
+      :noisy_path => edges.push(Edge { a, b: a - 1, weight: 1_000_000 + rng.below(100) })
       :path => edges.push(Edge { a, b: a - 1 })
       :rising_path => edges.push(Edge { a, b: a - 1, weight: a })
       :star => edges.push(Edge { a, b: 0 })
