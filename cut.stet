@@ -14,6 +14,7 @@ import ./input { Edge }
 // that of the edges inside it plus the `own_weights` of its nodes.
 pub fn minimum_cut(own_weights: [Int], edges: [Edge], candidate: Fraction) -> List<Bool> {
   var network = Network(own_weights, edges, candidate)
+  network.flow_along_forest()
   network.maximize_flow()
   network.labels.map(label => label == network.cut_off)
 }
@@ -76,6 +77,45 @@ fn Network.new(own_weights: [Int], edges: [Edge], candidate: Fraction) -> Networ
   Network { arcs, first_arc, excess, labels: List.filled(node_count, 0), cut_off: node_count }
 }
 
+// A head start: from the leaves of a spanning forest inward, each node settles its excess or its
+// room with its parent, as far as their edge allows. On a path or a tree that's already a maximum
+// flow, where pushing alone can take quadratic time.
+fn Network.flow_along_forest(edit self) {
+  for down in reverse @spanning_forest() {
+    Arc { target: child, opposite: up, share: parent_share } = @arcs[down]
+    @push(child, up, @excess[child].clamp(-parent_share, @arcs[up].share))
+  }
+}
+
+// Returns the arcs from parents to children, in breadth-first order.
+fn Network.spanning_forest(self) -> List<Int> {
+  var forest = List<Int>(), is_reached = List.filled(@excess.size, false), done = 0
+  for root in 0..@excess.size {
+    if replace(edit is_reached[root], true) { continue }
+    var node: Int = root
+    loop {
+      for at in @first_arc[node]..@first_arc[node + 1] {
+        if not replace(edit is_reached[@arcs[at].target], true) { forest.push(at) }
+      }
+
+      if done == forest.size { break }
+      node = @arcs[forest[done]].target
+      done += 1
+    }
+  }
+
+  forest
+}
+
+// Moves weight from a node along one of its arcs, or back if the amount is negative.
+fn Network.push(edit self, node: Int, at: Int, amount: i128) {
+  Arc { target, opposite, .. } = @arcs[at]
+  @arcs[at].share -= amount
+  @arcs[opposite].share += amount
+  @excess[node] -= amount
+  @excess[target] += amount
+}
+
 // Moves weight until every node with an excess is cut off. It leaves the labels exact.
 fn Network.maximize_flow(edit self) {
   loop {
@@ -121,10 +161,7 @@ fn Network.discharge(edit self, node: Int, edit round: Round) {
       arc = @arcs[at]
       if arc.share == 0 or @labels[arc.target] != lower { continue }
       amount = min(@excess[node], arc.share)
-      @arcs[at].share -= amount
-      @arcs[arc.opposite].share += amount
-      @excess[node] -= amount
-      @excess[arc.target] += amount
+      @push(node, at, amount)
       if 0 < @excess[arc.target] <= amount { round.active.push_back(arc.target) }
       if @excess[node] == 0 {
         round.next_arc[node] = at
