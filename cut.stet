@@ -10,13 +10,22 @@
 import ./fraction { Fraction }
 import ./input { Edge }
 
-// Flags the largest set S that maximizes weight(S) - candidate * size(S), where the weight of S is
-// that of the edges inside it plus the `own_weights` of its nodes.
-pub fn minimum_cut(own_weights: [Int], edges: [Edge], candidate: Fraction) -> List<Bool> {
+pub data Cut {
+  is_dense: List<Bool>,
+  // How much of each edge its `a` is left with, times the candidate's denominator.
+  shares: List<i128>,
+}
+
+// The dense side is the largest set S that maximizes weight(S) - candidate * size(S), where the
+// weight of S is that of the edges inside it plus the `own_weights` of its nodes.
+pub fn minimum_cut(own_weights: [Int], edges: [Edge], candidate: Fraction) -> Cut {
   var network = Network(own_weights, edges, candidate)
   network.flow_along_forest()
   network.maximize_flow()
-  network.labels.map(label => label == network.cut_off)
+  Cut {
+    is_dense: network.labels.map(label => label == network.cut_off),
+    shares: network.arcs_from_a.map(at => network.arcs[at].share),
+  }
 }
 
 // One end of an edge. `share` is how much of the edge this end holds, and so could pass to
@@ -28,6 +37,8 @@ type Network {
   // A node's arcs are those in first_arc[node]..first_arc[node + 1].
   arcs: List<Arc>,
   first_arc: List<Int>,
+  // For each edge, the position of the arc at its `a`.
+  arcs_from_a: List<Int>,
   // Each node's load less the candidate. A node has room if this is negative.
   excess: List<i128>,
   // A lower bound on each node's distance from one that has room.
@@ -61,6 +72,7 @@ fn Network.new(own_weights: [Int], edges: [Edge], candidate: Fraction) -> Networ
   for node in 0..node_count { first_arc[node + 1] += first_arc[node] }
 
   var arcs = List.filled(2 * edges.size, Arc { target: 0, opposite: 0, share: 0 })
+  var arcs_from_a = List<Int>()
   for edge in edges {
     whole = scale * edge.weight
     share = whole / 2
@@ -72,9 +84,17 @@ fn Network.new(own_weights: [Int], edges: [Edge], candidate: Fraction) -> Networ
     from_b = first_arc[edge.b]
     arcs[from_a] = Arc { target: edge.b, opposite: from_b, share }
     arcs[from_b] = Arc { target: edge.a, opposite: from_a, share: whole - share }
+    arcs_from_a.push(from_a)
   }
 
-  Network { arcs, first_arc, excess, labels: List.filled(node_count, 0), cut_off: node_count }
+  Network {
+    arcs,
+    first_arc,
+    arcs_from_a,
+    excess,
+    labels: List.filled(node_count, 0),
+    cut_off: node_count,
+  }
 }
 
 // A head start: from the leaves of a spanning forest inward, each node settles its excess or its

@@ -6,7 +6,7 @@ const triangle_with_tail = [
 ]
 
 fn dense_side(candidate: Fraction) -> List<Bool> {
-  minimum_cut([0, 0, 0, 0], triangle_with_tail, candidate)
+  minimum_cut([0, 0, 0, 0], triangle_with_tail, candidate).is_dense
 }
 
 test "the dense side shrinks as the candidate rises, and keeps nodes that just break even" {
@@ -43,7 +43,7 @@ test "the cut is the largest of the best sets" (
 
   edges = links.map(((a, b, weight)) => Edge { a, b, weight })
   cut = minimum_cut(own.map(weight => Int(weight)), edges, candidate)
-  expect cut == List.filled_by(6, node => has(best_set, node))
+  expect cut.is_dense == List.filled_by(6, node => has(best_set, node))
 }
 
 fn has(set: Int, node: Int) -> Bool { (set >> node) & 1 == 1 }

@@ -6,7 +6,7 @@ pub module
 import ./fraction
 import ./input { validate }
 import ./layer
-import ./search { search }
+import ./search { Goal, search }
 
 pub type Edge = input.Edge
 pub type Fraction = fraction.Fraction
@@ -19,12 +19,22 @@ pub type Problem = input.Problem
 pub fn find(node_count: Size, edges: [Edge], forced: [Int] = []) -> Layer fails Problem {
   validate(node_count, edges, forced)
   if node_count == 0 { fail :no_nodes }
-  search(node_count, edges, forced, :first_layer)[0]
+  checked_search(node_count, edges, forced, :first_layer)[0]
 }
 
 // Divides all the nodes into layers, densest first. Each is the densest set of the nodes that are
 // left, counting its edges to the layers before it. The first has all the `forced` nodes.
 pub fn layers(node_count: Size, edges: [Edge], forced: [Int] = []) -> List<Layer> fails Problem {
   validate(node_count, edges, forced)
-  search(node_count, edges, forced, :all_layers)
+  checked_search(node_count, edges, forced, :all_layers)
+}
+
+fn checked_search(node_count: Size, edges: [Edge], forced: [Int], goal: Goal) -> List<Layer> {
+  (found, evidence) = search(node_count, edges, forced, goal)
+  is_complete = goal is :first_layer or found.size == evidence.levels.size
+  if not is_complete or not evidence.confirms(node_count, edges, forced, found) {
+    panic("a bug in densest: the layers that it found failed their check")
+  }
+
+  found
 }

@@ -5,39 +5,58 @@
 // If nothing comes off, the piece is one layer. Otherwise each side is a smaller piece.
 
 import ./cut { minimum_cut }
+import ./evidence { Evidence }
 import ./fraction { Fraction }
 import ./input { Edge }
 import ./layer { Layer }
 
 pub type Goal = first_layer | all_layers
 
-// The input has to be valid.
-pub fn search(node_count: Size, edges: [Edge], forced: [Int], goal: Goal) -> List<Layer> {
-  var layers = List<Layer>()
-  if node_count == 0 { return layers }
+// Returns the layers, and the evidence that they're right. The input has to be valid.
+pub fn search(
+  node_count: Size,
+  edges: [Edge],
+  forced: [Int],
+  goal: Goal,
+) -> (List<Layer>, Evidence) {
+  var is_forced = List.filled(node_count, false)
+  for node in forced { is_forced[node] = true }
 
-  // The densest piece is last.
-  var pending: List<Piece> = [whole_graph(node_count, edges).with_forced(forced)]
+  var layers = List<Layer>(), evidence = Evidence(node_count, edges.size)
+  var pending = List<Piece>()  // The densest is last.
+  if node_count > 0 {
+    pending.push(whole_graph(node_count, edges).with_forced(is_forced))
+  }
+
   while pending.pop() is some(piece) {
+    if goal is :first_layer and not layers.is_empty() {
+      evidence.add_tier(piece.nodes, piece.cut_at else panic("a cut left this piece behind"))
+      continue
+    }
+
     weight = piece.weight()
     candidate = Fraction(weight, piece.forced.size + piece.nodes.size)
-    is_dense = minimum_cut(piece.own_weights, piece.edges, candidate)
-    if is_dense.has(false) {
-      (dense, sparse) = piece.split(is_dense)
-      pending.push(sparse)
+    cut = minimum_cut(piece.own_weights, piece.edges, candidate)
+    for at, id in piece.edge_ids { evidence.shares[id] = cut.shares[at] }
+    if cut.is_dense.has(false) {
+      (dense, sparse) = piece.split(cut.is_dense)
+      pending.push(Piece { ..sparse, cut_at: candidate })
       pending.push(dense)
     } else {
-      layers.push(Layer {
-        nodes: (piece.forced + piece.nodes).sorted(),
-        weight,
-        density: candidate,
-      })
-
-      if goal is :first_layer { break }
+      nodes = (piece.forced + piece.nodes).sorted()
+      evidence.add_tier(nodes, candidate)
+      layers.push(Layer { nodes, weight, density: candidate })
     }
   }
 
-  layers
+  // No cut sees an edge to a forced node. Its other end holds it all.
+  for id, edge in edges {
+    if is_forced[edge.b] {
+      evidence.shares[id] = i128(edge.weight) * layers[0].density.denominator
+    }
+  }
+
+  (layers, evidence)
 }
 
 type Piece {
@@ -46,6 +65,10 @@ type Piece {
   own_weights: List<Int> = [],
   // The ends of these edges are positions in `nodes`.
   edges: List<Edge> = [],
+  // Where each of those edges is in the caller's list.
+  edge_ids: List<Int> = [],
+  // For the sparse side of a cut, the candidate that it fell short of.
+  cut_at: Fraction? = none,
   // Only the densest piece has these. They count toward its density, but they aren't in `nodes`, so
   // no cut can remove them.
   forced: List<Int> = [],
@@ -55,17 +78,18 @@ type Piece {
 fn whole_graph(node_count: Size, edges: [Edge]) -> Piece {
   var piece = Piece {}
   for node in 0..node_count { _ = piece.add_node(node, 0) }
-  for edge in edges {
-    if edge.a == edge.b { piece.own_weights[edge.a] += edge.weight } else { piece.edges.push(edge) }
+  for id, edge in edges {
+    if edge.a == edge.b {
+      piece.own_weights[edge.a] += edge.weight
+    } else {
+      piece.add_edge(id, edge)
+    }
   }
 
   piece
 }
 
-// Sets aside the nodes at these positions.
-fn Piece.with_forced(self, forced: [Int]) -> Piece {
-  var is_forced = List.filled(@nodes.size, false)
-  for at in forced { is_forced[at] = true }
+fn Piece.with_forced(self, is_forced: [Bool]) -> Piece {
   (fixed, free) = @split(is_forced)
   Piece { ..free, forced: fixed.nodes, forced_weight: fixed.weight() }
 }
@@ -75,6 +99,11 @@ fn Piece.add_node(edit self, node: Int, own_weight: Int) -> Int {
   @nodes.push(node)
   @own_weights.push(own_weight)
   @nodes.size - 1
+}
+
+fn Piece.add_edge(edit self, id: Int, edge: Edge) {
+  @edges.push(edge)
+  @edge_ids.push(id)
 }
 
 fn Piece.weight(self) -> Int {
@@ -91,11 +120,11 @@ fn Piece.split(self, is_dense: [Bool]) -> (Piece, Piece) {
     positions.push(side.add_node(node, @own_weights[at]))
   }
 
-  for edge in @edges {
+  for at, edge in @edges {
     moved = Edge { ..edge, a: positions[edge.a], b: positions[edge.b] }
     match (is_dense[edge.a], is_dense[edge.b]) {
-      (true, true) => dense.edges.push(moved)
-      (false, false) => sparse.edges.push(moved)
+      (true, true) => dense.add_edge(@edge_ids[at], moved)
+      (false, false) => sparse.add_edge(@edge_ids[at], moved)
       (false, true) => sparse.own_weights[moved.a] += edge.weight
       (true, false) => sparse.own_weights[moved.b] += edge.weight
     }

@@ -1,0 +1,113 @@
+// Checks an answer in linear time, without trusting the search that found it.
+//
+// The evidence puts the nodes in tiers of falling level, and shares each edge's weight between its
+// ends. An edge between two tiers goes wholly to the later one. A node's load is all that it holds.
+// A set can't add more weight than its nodes hold, so if each load is at its tier's level, no set
+// can beat the first tier that's left.
+
+import ./fraction { Fraction }
+import ./input { Edge }
+import ./layer { Layer }
+
+// The first tiers are the answer's layers, and their levels are the densities. Any others are
+// pieces that the search didn't need to divide, and their levels are only upper bounds.
+pub data Evidence {
+  levels: List<Fraction>,
+  // The tier of each node.
+  tiers: List<Int>,
+  // For each edge within a tier, how much its `a` holds, times the denominator of the tier's level.
+  shares: List<i128>,
+}
+
+pub fn Evidence.new(node_count: Size, edge_count: Size) -> Evidence {
+  Evidence {
+    levels: [],
+    tiers: List.filled(node_count, -1),
+    shares: List.filled(edge_count, i128(0)),
+  }
+}
+
+pub fn Evidence.add_tier(edit self, nodes: [Int], level: Fraction) {
+  for node in nodes { @tiers[node] = @levels.size }
+  @levels.push(level)
+}
+
+// Whether this shows that the graph's layers begin with these. The input has to be valid.
+pub fn Evidence.confirms(
+  self,
+  node_count: Size,
+  edges: [Edge],
+  forced: [Int],
+  layers: [Layer],
+) -> Bool {
+  @tiers.size == node_count
+    and @shares.size == edges.size
+    and layers.size <= @levels.size
+    and @tiers.all(tier => 0 <= tier < @levels.size)
+    and forced.all(node => @tiers[node] == 0)
+    and @check_levels()
+    and @check_layers(edges, layers)
+    and @check_loads(edges, forced, layers.size)
+}
+
+fn Evidence.check_levels(self) -> Bool {
+  for tier in 1..@levels.size {
+    if not @levels[tier].is_below(@levels[tier - 1]) { return false }
+  }
+
+  true
+}
+
+// Each layer has to have its tier's nodes, weight and level.
+fn Evidence.check_layers(self, edges: [Edge], layers: [Layer]) -> Bool {
+  members = @tier_members()
+  weights = @tier_weights(edges)
+  for tier, layer in layers {
+    if layer.nodes.is_empty() or layer.nodes != members[tier] { return false }
+    if layer.weight != weights[tier] or layer.density != @levels[tier] { return false }
+    if layer.density != Fraction(layer.weight, layer.nodes.size) { return false }
+  }
+
+  true
+}
+
+fn Evidence.tier_members(self) -> List<List<Int>> {
+  var members = List.filled(@levels.size, List<Int>())
+  for node, tier in @tiers { members[tier].push(node) }
+  members
+}
+
+fn Evidence.tier_weights(self, edges: [Edge]) -> List<Int> {
+  var weights = List.filled(@levels.size, 0)
+  for edge in edges { weights[max(@tiers[edge.a], @tiers[edge.b])] += edge.weight }
+  weights
+}
+
+// A node that holds at most its level isn't worth adding to an earlier layer, and one that holds at
+// least its level isn't worth dropping from its own.
+fn Evidence.check_loads(self, edges: [Edge], forced: [Int], layer_count: Size) -> Bool {
+  loads = @loads(edges) else return false
+  is_forced = Set.of(forced)
+  for node, tier in @tiers {
+    level = @levels[tier].numerator
+    if loads[node] > level and tier > 0 { return false }
+    if loads[node] < level and tier < layer_count and not is_forced.has(node) { return false }
+  }
+
+  true
+}
+
+// Returns each node's load, scaled as its shares are, or none if an end holds less than nothing.
+fn Evidence.loads(self, edges: [Edge]) -> List<i128>? {
+  var loads = List.filled(@tiers.size, i128(0))
+  for at, edge in edges {
+    (tier_a, tier_b) = (@tiers[edge.a], @tiers[edge.b])
+    whole = i128(edge.weight) * @levels[max(tier_a, tier_b)].denominator
+    share = if tier_a == tier_b { @shares[at] } else if tier_a > tier_b { whole } else { 0 }
+    if not 0 <= share <= whole { return none }
+    loads[edge.a] += share
+    loads[edge.b] += whole - share
+  }
+
+  loads
+}
