@@ -4,7 +4,7 @@
 pub module
 
 import ./fraction
-import ./input { validate }
+import ./input { is_valid, validate }
 import ./layer
 import ./search { Goal, search }
 
@@ -30,6 +30,8 @@ pub fn layers(node_count: Size, edges: [Edge], forced: [Int] = []) -> List<Layer
 }
 
 fn checked_search(node_count: Size, edges: [Edge], forced: [Int], goal: Goal) -> List<Layer> {
+  proved require is_valid(node_count, edges, forced)
+
   (found, evidence) = search(node_count, edges, forced, goal)
   is_complete = goal is :first_layer or found.size == evidence.levels.size
   if not is_complete or not evidence.confirms(node_count, edges, forced, found) {

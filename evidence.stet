@@ -5,9 +5,11 @@
 // A set can't add more weight than its nodes hold, so if each load is at its tier's level, no set
 // can beat the first tier that's left.
 
+part proofs/conditions
+
 import ./fraction { Fraction }
-import ./input { Edge }
-import ./layer { Layer }
+import ./input { Edge, is_graph, is_valid }
+import ./layer { Layer, is_ascending }
 
 // The first tiers are the answer's layers, and their levels are the densities. Any others are
 // pieces that the search didn't need to divide, and their levels are only upper bounds.
@@ -40,6 +42,11 @@ pub fn Evidence.confirms(
   forced: [Int],
   layers: [Layer],
 ) -> Bool {
+  proved require is_valid(node_count, edges, forced)
+  claim if result {
+    @tiers.size == node_count and @supports(edges, forced, layers)
+  }
+
   @tiers.size == node_count
     and @shares.size == edges.size
     and layers.size <= @levels.size
@@ -51,6 +58,8 @@ pub fn Evidence.confirms(
 }
 
 fn Evidence.check_levels(self) -> Bool {
+  claim if result { @levels_fall() }
+
   for tier in 1..@levels.size {
     if not @levels[tier].is_below(@levels[tier - 1]) { return false }
   }
@@ -60,9 +69,16 @@ fn Evidence.check_levels(self) -> Bool {
 
 // Each layer has to have its tier's nodes, weight and level.
 fn Evidence.check_layers(self, edges: [Edge], layers: [Layer]) -> Bool {
+  proved require @fits(edges), layers.size <= @levels.size
+  claim if result {
+    every tier, layer in layers { @is_tier(edges, tier, layer) }
+  }
+
   members = @tier_members()
   weights = @tier_weights(edges)
   for tier, layer in layers {
+    invariant every done in 0..tier { @is_tier(edges, done, layers[done]) }
+
     if layer.nodes.is_empty() or layer.nodes != members[tier] { return false }
     if layer.weight != weights[tier] or layer.density != @levels[tier] { return false }
     if layer.density != Fraction(layer.weight, layer.nodes.size) { return false }
@@ -72,20 +88,44 @@ fn Evidence.check_layers(self, edges: [Edge], layers: [Layer]) -> Bool {
 }
 
 fn Evidence.tier_members(self) -> List<List<Int>> {
+  claim result.size == @levels.size
+  claim every tier, nodes in result { @lists_tier(tier, nodes, @tiers.size) }
+
   var members = List.filled(@levels.size, List<Int>())
-  for node, tier in @tiers { members[tier].push(node) }
+  for node, tier in @tiers {
+    invariant members.size == @levels.size
+    invariant every each, nodes in members { @lists_tier(each, nodes, node) }
+
+    members[tier].push(node)
+  }
+
   members
 }
 
 fn Evidence.tier_weights(self, edges: [Edge]) -> List<Int> {
+  proved require @fits(edges)
+  claim result.size == @levels.size
+  claim every tier, weight in result { weight == @tier_weight(edges, tier) }
+
   var weights = List.filled(@levels.size, 0)
-  for edge in edges { weights[max(@tiers[edge.a], @tiers[edge.b])] += edge.weight }
+  for at, edge in edges {
+    invariant weights.size == @levels.size
+    invariant every tier, weight in weights { weight == @tier_weight(edges[..at], tier) }
+
+    weights[max(@tiers[edge.a], @tiers[edge.b])] += edge.weight
+  }
+
   weights
 }
 
 // A node that holds at most its level isn't worth adding to an earlier layer, and one that holds at
 // least its level isn't worth dropping from its own.
 fn Evidence.check_loads(self, edges: [Edge], forced: [Int], layer_count: Size) -> Bool {
+  proved require @fits(edges)
+  claim if result {
+    @shares_fit(edges) and @is_balanced(edges, forced, layer_count)
+  }
+
   loads = @loads(edges) else return false
   is_forced = Set.of(forced)
   for node, tier in @tiers {
@@ -99,8 +139,18 @@ fn Evidence.check_loads(self, edges: [Edge], forced: [Int], layer_count: Size) -
 
 // Returns each node's load, scaled as its shares are, or none if an end holds less than nothing.
 fn Evidence.loads(self, edges: [Edge]) -> List<i128>? {
+  proved require @fits(edges)
+  claim if result is some(found) {
+    @shares_fit(edges)
+      and found.size == @tiers.size
+      and every node, load in found { load == @load(edges, node) }
+  }
+
   var loads = List.filled(@tiers.size, i128(0))
   for at, edge in edges {
+    invariant @shares_fit(edges[..at]) and loads.size == @tiers.size
+    invariant every node, load in loads { load == @load(edges[..at], node) }
+
     (tier_a, tier_b) = (@tiers[edge.a], @tiers[edge.b])
     whole = i128(edge.weight) * @levels[max(tier_a, tier_b)].denominator
     share = if tier_a == tier_b { @shares[at] } else if tier_a > tier_b { whole } else { 0 }

@@ -10,3 +10,9 @@ pub data Layer {
   // The weight divided by the number of nodes.
   density: Fraction,
 }
+
+pub spec fn is_ascending(nodes: [Int]) -> Bool {
+  every j in 0..nodes.size {
+    every i in 0..j { nodes[i] < nodes[j] }
+  }
+}
