@@ -5,11 +5,13 @@
 // A set can't add more weight than its nodes hold, so if each load is at its tier's level, no set
 // can beat the first tier that's left.
 
-part proofs/conditions
+part proofs/bounds, proofs/conditions, proofs/optimality
 
 import ./fraction { Fraction }
 import ./input { Edge, is_graph, is_valid }
-import ./layer { Layer, is_ascending }
+import ./layer {
+  Layer, added_weight, beats, is_added, is_allowed, is_ascending, is_densest, is_measured, is_taken,
+}
 
 // The first tiers are the answer's layers, and their levels are the densities. Any others are
 // pieces that the search didn't need to divide, and their levels are only upper bounds.
@@ -44,11 +46,34 @@ pub fn Evidence.confirms(
 ) -> Bool {
   proved require is_valid(node_count, edges, forced)
   claim if result {
-    @tiers.size == node_count and @supports(edges, forced, layers)
+    every at, layer in layers { is_densest(node_count, edges, forced, layers[..at], layer) }
   }
 
-  @tiers.size == node_count
-    and @shares.size == edges.size
+  claim if result {
+    every at in 1..layers.size { layers[at].density.is_below(layers[at - 1].density) }
+  }
+
+  claim if result and layers.size == @levels.size {
+    every node in 0..node_count { is_taken(layers, node) }
+  }
+
+  if @tiers.size != node_count or not @check(edges, forced, layers) { return false }
+
+  proof layers_are_tiers(self, edges, layers)
+  prove every at, layer in layers {
+    is_densest(node_count, edges, forced, layers[..at], layer)
+  } by {
+    layer_is_densest(self, edges, forced, layers, at)
+  }
+
+  true
+}
+
+fn Evidence.check(self, edges: [Edge], forced: [Int], layers: [Layer]) -> Bool {
+  proved require is_graph(@tiers.size, edges)
+  claim if result { @supports(edges, forced, layers) }
+
+  @shares.size == edges.size
     and layers.size <= @levels.size
     and @tiers.all(tier => 0 <= tier < @levels.size)
     and forced.all(node => @tiers[node] == 0)

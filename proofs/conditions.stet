@@ -76,6 +76,7 @@ spec fn Evidence.is_tier(self, edges: [Edge], tier: Int, layer: Layer) -> Bool {
 spec fn Evidence.supports(self, edges: [Edge], forced: [Int], layers: [Layer]) -> Bool {
   @fits(edges)
     and layers.size <= @levels.size
+    and (every node in forced { @tier(node) == 0 })
     and @levels_fall()
     and @shares_fit(edges)
     and @is_balanced(edges, forced, layers.size)
