@@ -5,7 +5,7 @@ pub module
 
 import ./fraction
 import ./input { is_valid, validate }
-import ./layer
+import ./layer { densities_fall, is_densest, is_taken }
 import ./search { Goal, search }
 
 pub type Edge = input.Edge
@@ -17,6 +17,22 @@ pub type Problem = input.Problem
 // the first of `layers`, and takes less time to find. It fails with :no_nodes if the graph is
 // empty.
 pub fn find(node_count: Size, edges: [Edge], forced: [Int] = []) -> Layer fails Problem {
+  claim succeeds == (node_count > 0 and is_valid(node_count, edges, forced))
+  claim if succeeds { is_densest(node_count, edges, forced, [], result) }
+
+  // No forced node is left out, and no edge that leaves the set is counted.
+  claim if succeeds {
+    every node in forced { result.nodes.has(node) }
+  }
+
+  claim if succeeds {
+    result.weight == edges.sum(edge => if result.nodes.has(edge.a) and result.nodes.has(edge.b) {
+      edge.weight
+    } else {
+      0
+    })
+  }
+
   validate(node_count, edges, forced)
   if node_count == 0 { fail :no_nodes }
   checked_search(node_count, edges, forced, :first_layer)[0]
@@ -25,12 +41,35 @@ pub fn find(node_count: Size, edges: [Edge], forced: [Int] = []) -> Layer fails 
 // Divides all the nodes into layers, densest first. Each is the densest set of the nodes that are
 // left, counting its edges to the layers before it. The first has all the `forced` nodes.
 pub fn layers(node_count: Size, edges: [Edge], forced: [Int] = []) -> List<Layer> fails Problem {
+  claim succeeds == is_valid(node_count, edges, forced)
+  claim if succeeds {
+    every at, each in result { is_densest(node_count, edges, forced, result[..at], each) }
+  }
+
+  claim if succeeds { densities_fall(result) }
+
+  // No node is lost or listed twice.
+  claim if succeeds {
+    every node in 0..node_count { result.count(each => each.nodes.has(node)) == 1 }
+  }
+
   validate(node_count, edges, forced)
-  checked_search(node_count, edges, forced, :all_layers)
+  found = checked_search(node_count, edges, forced, :all_layers)
+  prove every node in 0..node_count { found.count(each => each.nodes.has(node)) == 1 } by {
+    taken_once(found, node)
+  }
+
+  found
 }
 
+// The search itself isn't proved. The claims hold because its answer is checked on every call.
 fn checked_search(node_count: Size, edges: [Edge], forced: [Int], goal: Goal) -> List<Layer> {
   proved require is_valid(node_count, edges, forced)
+  claim every at, each in result { is_densest(node_count, edges, forced, result[..at], each) }
+  claim densities_fall(result)
+  claim if goal is :all_layers {
+    every node in 0..node_count { is_taken(result, node) }
+  }
 
   (found, evidence) = search(node_count, edges, forced, goal)
   is_complete = goal is :first_layer or found.size == evidence.levels.size
@@ -39,4 +78,11 @@ fn checked_search(node_count: Size, edges: [Edge], forced: [Int], goal: Goal) ->
   }
 
   found
+}
+
+proof fn taken_once(found: [Layer], node: Int) {
+  require every at, each in found { not (each.nodes.has(node) and is_taken(found[..at], node)) }
+  claim found.count(each => each.nodes.has(node)) == if is_taken(found, node) { 1 } else { 0 }
+
+  if found.size > 0 { taken_once(found[..found.size - 1], node) }
 }

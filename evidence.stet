@@ -10,7 +10,8 @@ part proofs/bounds, proofs/conditions, proofs/optimality
 import ./fraction { Fraction }
 import ./input { Edge, is_graph, is_valid }
 import ./layer {
-  Layer, added_weight, beats, is_added, is_allowed, is_ascending, is_densest, is_measured, is_taken,
+  Layer, added_weight, beats, densities_fall, is_added, is_allowed, is_ascending, is_densest,
+  is_measured, is_taken,
 }
 
 // The first tiers are the answer's layers, and their levels are the densities. Any others are
@@ -49,9 +50,7 @@ pub fn Evidence.confirms(
     every at, layer in layers { is_densest(node_count, edges, forced, layers[..at], layer) }
   }
 
-  claim if result {
-    every at in 1..layers.size { layers[at].density.is_below(layers[at - 1].density) }
-  }
+  claim if result { densities_fall(layers) }
 
   claim if result and layers.size == @levels.size {
     every node in 0..node_count { is_taken(layers, node) }

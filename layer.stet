@@ -69,3 +69,7 @@ pub spec fn is_densest(
       if is_allowed(node_count, forced, earlier, rival) { beats(edges, earlier, layer, rival) }
     }
 }
+
+pub spec fn densities_fall(layers: [Layer]) -> Bool {
+  every at in 1..layers.size { layers[at].density.is_below(layers[at - 1].density) }
+}
