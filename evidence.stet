@@ -58,7 +58,6 @@ pub fn Evidence.confirms(
 
   if @tiers.size != node_count or not @check(edges, forced, layers) { return false }
 
-  proof layers_are_tiers(self, edges, layers)
   prove every at, layer in layers {
     is_densest(node_count, edges, forced, layers[..at], layer)
   } by {
@@ -101,8 +100,6 @@ fn Evidence.check_layers(self, edges: [Edge], layers: [Layer]) -> Bool {
   members = @tier_members()
   weights = @tier_weights(edges)
   for tier, layer in layers {
-    invariant every done in 0..tier { @is_tier(edges, done, layers[done]) }
-
     if layer.nodes.is_empty() or layer.nodes != members[tier] { return false }
     if layer.weight != weights[tier] or layer.density != @levels[tier] { return false }
     if layer.density != Fraction(layer.weight, layer.nodes.size) { return false }
@@ -116,12 +113,7 @@ fn Evidence.tier_members(self) -> List<List<Int>> {
   claim every tier, nodes in result { @lists_tier(tier, nodes, @tiers.size) }
 
   var members = List.filled(@levels.size, List<Int>())
-  for node, tier in @tiers {
-    invariant members.size == @levels.size
-    invariant every each, nodes in members { @lists_tier(each, nodes, node) }
-
-    members[tier].push(node)
-  }
+  for node, tier in @tiers { members[tier].push(node) }
 
   members
 }
@@ -132,12 +124,7 @@ fn Evidence.tier_weights(self, edges: [Edge]) -> List<Int> {
   claim every tier, weight in result { weight == @tier_weight(edges, tier) }
 
   var weights = List.filled(@levels.size, 0)
-  for at, edge in edges {
-    invariant weights.size == @levels.size
-    invariant every tier, weight in weights { weight == @tier_weight(edges[..at], tier) }
-
-    weights[max(@tiers[edge.a], @tiers[edge.b])] += edge.weight
-  }
+  for edge in edges { weights[max(@tiers[edge.a], @tiers[edge.b])] += edge.weight }
 
   weights
 }

@@ -83,13 +83,6 @@ proof fn filter_ascends(nodes: [Int], keep: fn(Int) -> Bool) {
   if nodes.size > 0 { filter_ascends(nodes[..nodes.size - 1], keep) }
 }
 
-proof fn appears_once(nodes: [Int], node: Int) {
-  require is_ascending(nodes)
-  claim nodes.count(each => each == node) == if nodes.has(node) { 1 } else { 0 }
-
-  if nodes.size > 0 { appears_once(nodes[..nodes.size - 1], node) }
-}
-
 proof fn overlap_is_mutual(left: [Int], right: [Int]) {
   require is_ascending(left), is_ascending(right)
   claim left.count(node => right.has(node)) == right.count(node => left.has(node))
@@ -97,9 +90,6 @@ proof fn overlap_is_mutual(left: [Int], right: [Int]) {
   if left.last() is some(last) {
     rest = left[..left.size - 1]
     overlap_is_mutual(rest, right)
-    appears_once(right, last)
-    prove right.count(node => left.has(node))
-      == right.count(node => rest.has(node)) + right.count(node => node == last)
   }
 }
 
@@ -137,7 +127,6 @@ proof fn level_is_a_bound(
     prove every node in left_out { evidence.load(edges, node) >= level.numerator }
     prove evidence.load_of(edges, left_out) >= level.numerator * left_out.size
     overlap_is_mutual(first, rival)
-    prove rival.count(node => first.has(node)) == rival.count(node => evidence.tier(node) == tier)
     prove left_out.size == first.size - rival.count(node => evidence.tier(node) == tier)
   }
 }

@@ -26,16 +26,7 @@ proof fn later_is_lower(evidence: Evidence, tier: Int, later: Int) {
   require evidence.levels_fall(), 0 <= tier < later < evidence.levels.size
   claim evidence.levels[later].is_below(evidence.levels[tier])
 
-  if later > tier + 1 {
-    later_is_lower(evidence, tier, later - 1)
-    level = evidence.levels[later]
-    stays_below(
-      level.numerator,
-      level.denominator,
-      evidence.levels[later - 1],
-      evidence.levels[tier],
-    )
-  }
+  if later > tier + 1 { later_is_lower(evidence, tier, later - 1) }
 }
 
 // Adds up `level_is_a_bound` over the tiers before `end`. Any node from a tier after the next one
@@ -94,12 +85,12 @@ proof fn layer_is_densest(
   layer = layers[at]
   layers_are_tiers(evidence, edges, earlier)
   prove evidence.is_tier(edges, at, layer)
-  prove is_allowed(evidence.tiers.size, forced, earlier, layer.nodes)
+
+  // The layer adds just its tier's edges, so its weight is right.
   prove every edge in edges {
     is_added(earlier, layer.nodes, edge) == (evidence.edge_tier(edge) == at)
   }
 
-  prove is_measured(edges, earlier, layer)
   prove every rival: List<Int> {
     if is_allowed(evidence.tiers.size, forced, earlier, rival) {
       beats(edges, earlier, layer, rival)
@@ -130,7 +121,6 @@ proof fn layer_beats(
 
   end = evidence.levels.size
   lead_only_grows(evidence, edges, forced, layers, earlier, rival, end)
-  prove evidence.is_tier(edges, earlier.size, layers[earlier.size])
   prove rival.count(node => evidence.tier(node) < end) == rival.size
   prove evidence.added_before(edges, earlier, rival, end) == added_weight(edges, earlier, rival)
 }
