@@ -1,0 +1,51 @@
+// Graphs that are too large for the model. The package's own check would panic at a wrong answer,
+// so these show that the search gets there, and try some laws that no claim states.
+import densest { Edge, Fraction }
+import random
+import ../bench/shapes { Shape }
+
+test "each edge counts in one layer, and find gives the first" {
+  edges = each(Shape.all).edges(300)
+  forced: List<Int> = each([], [0], [299, 7, 150])
+  layers = densest.layers(300, edges, forced)
+  expect layers.sum(layer => layer.weight) == edges.sum(edge => edge.weight)
+  expect densest.find(300, edges, forced) == layers[0]
+}
+
+test "the layers don't depend on how the graph is numbered or listed" (seed: u64) {
+  var rng = random.new(seed)
+  node_count = 1 + rng.below(80)
+  heaviest = [1, 5, Int.max_value() / 240][rng.below(3)]
+  forced = List.filled_by(rng.below(3), _ => rng.below(node_count))
+  edges = List.filled_by(rng.below(3 * node_count), _ => {
+    Edge { a: rng.below(node_count), b: rng.below(node_count), weight: 1 + rng.below(heaviest) }
+  })
+
+  var renamed = List<Int>.filled_by(node_count, node => node)
+  rng.shuffle(edit renamed)
+  var other_edges = edges.map(edge => Edge { ..edge, a: renamed[edge.b], b: renamed[edge.a] })
+  rng.shuffle(edit other_edges)
+
+  var expected = densest.layers(node_count, edges, forced)
+  for edit layer in expected {
+    layer.nodes = layer.nodes.map(node => renamed[node]).sorted()
+  }
+
+  other_forced = forced.map(node => renamed[node])
+  expect densest.layers(node_count, other_edges, other_forced) == expected
+  expect densest.find(node_count, other_edges, other_forced) == expected[0]
+}
+
+test "separate cliques come out largest first" {
+  var edges = List<Edge>(), node_count = 0
+  for size in 1..=20 {
+    for a in node_count..node_count + size {
+      for b in node_count..a { edges.push(Edge { a, b }) }
+    }
+
+    node_count += size
+  }
+
+  found = densest.layers(node_count, edges).map(layer => (Int(layer.nodes.size), layer.density))
+  expect found == List.filled_by(20, at => (20 - at, Fraction(19 - at, 2)))
+}
