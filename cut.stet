@@ -4,8 +4,8 @@
 // flows from nodes whose load is above the candidate to those whose load is below it. Once no more
 // can flow, the nodes that have no way to pass any on are the dense side of a minimum cut.
 //
-// The flow is found by push-relabel. The graph library's max_flow won't do,
-// since its capacities are u32s, and these are weights times the candidate's denominator.
+// The flow is found by push-relabel. The graph library's max_flow won't do, since its capacities
+// are u32s, and these are weights times the candidate's denominator.
 
 import ./fraction { Fraction }
 import ./input { Edge }

@@ -14,8 +14,8 @@ pub type Layer = layer.Layer
 pub type Problem = input.Problem
 
 // Returns the densest set that has all the `forced` nodes, or the union of those that tie. That's
-// the first of `layers`, and takes less time to find. It fails with :no_nodes if the graph is
-// empty.
+// the first of `layers`, without the work of dividing the rest. It fails with :no_nodes if the
+// graph is empty.
 pub fn find(node_count: Size, edges: [Edge], forced: [Int] = []) -> Layer fails Problem {
   claim succeeds == (node_count > 0 and is_valid(node_count, edges, forced))
   claim if succeeds { is_densest(node_count, edges, forced, [], result) }
