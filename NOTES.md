@@ -11,8 +11,9 @@
 4. Each later layer is the densest part of what was left, with ties united in the same way.
 5. Every node is in exactly one layer, and the layers' densities strictly fall.
 6. A valid graph is never refused, and an invalid one never gets an answer.
+7. A refusal names a fault that my input really has.
 
 ## Other rules
 - A graph with no nodes has no layers.
 - Forced nodes can be given in any order, and one that's given twice counts once.
-- If the input has several faults, the first bad edge is reported, then the total weight, and then the first bad forced node.
+- If the input has several faults, the first bad edge is reported, then the total weight, and then the first bad forced node. Within an edge, `a` comes first, then `b`, and then its weight. `find` only says that there are no nodes if nothing else is wrong.

@@ -4,7 +4,7 @@
 pub module
 
 import ./fraction
-import ./input { is_valid, validate }
+import ./input { is_first_fault, is_valid, validate }
 import ./layer { densities_fall, is_densest, is_taken }
 import ./search { Goal, search }
 
@@ -18,6 +18,7 @@ pub type Problem = input.Problem
 // graph is empty.
 pub fn find(node_count: Size, edges: [Edge], forced: [Int] = []) -> Layer fails Problem {
   claim succeeds == (node_count > 0 and is_valid(node_count, edges, forced))
+  claim if fails problem { is_first_fault(node_count, edges, forced, problem) }
   claim if succeeds { is_densest(node_count, edges, forced, [], result) }
 
   // No forced node is left out, and no edge that leaves the set is counted.
@@ -42,6 +43,7 @@ pub fn find(node_count: Size, edges: [Edge], forced: [Int] = []) -> Layer fails 
 // left, counting its edges to the layers before it. The first has all the `forced` nodes.
 pub fn layers(node_count: Size, edges: [Edge], forced: [Int] = []) -> List<Layer> fails Problem {
   claim succeeds == is_valid(node_count, edges, forced)
+  claim if fails problem { is_first_fault(node_count, edges, forced, problem) }
   claim if succeeds {
     every at, each in result { is_densest(node_count, edges, forced, result[..at], each) }
   }

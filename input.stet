@@ -37,8 +37,34 @@ pub spec fn is_valid(node_count: Int, edges: [Edge], forced: [Int]) -> Bool {
     and every node in forced { 0 <= node < node_count }
 }
 
+// Whether the input really has this fault, and none that's reported ahead of it.
+pub spec fn is_first_fault(
+  node_count: Int,
+  edges: [Edge],
+  forced: [Int],
+  problem: Problem,
+) -> Bool {
+  match problem {
+    :unknown_node(at, node) => 0 <= at < edges.size
+      and is_graph(node_count, edges[..at])
+      and not 0 <= node < node_count
+      and (node == edges[at].a or (node == edges[at].b and 0 <= edges[at].a < node_count))
+    :negative_weight(at, weight) => 0 <= at < edges.size
+      and is_graph(node_count, edges[..at])
+      and 0 <= edges[at].a < node_count
+      and 0 <= edges[at].b < node_count
+      and weight == edges[at].weight
+      and weight < 0
+    :too_heavy => is_graph(node_count, edges) and edges.sum(edge => edge.weight) > Int.max_value()
+    :unknown_forced_node(node) => not 0 <= node < node_count
+      and any at, each in forced { each == node and is_valid(node_count, edges, forced[..at]) }
+    :no_nodes => node_count == 0 and is_valid(node_count, edges, forced)
+  }
+}
+
 pub fn validate(node_count: Size, edges: [Edge], forced: [Int]) fails Problem {
   claim succeeds == is_valid(node_count, edges, forced)
+  claim if fails problem { is_first_fault(node_count, edges, forced, problem) }
 
   var total: i128 = 0
   for at, edge in edges {

@@ -1,5 +1,5 @@
 // Cases that were worked out by hand.
-import densest { Edge, Fraction, Layer }
+import densest { Edge, Fraction, Layer, Problem }
 
 fn edges_of(triples: [(Int, Int, Int)]) -> List<Edge> {
   triples.map(((a, b, weight)) => Edge { a, b, weight })
@@ -65,4 +65,31 @@ test "an invalid graph gets no answer" {
   expect densest.find(3, triangle_with_tail) fails :unknown_node(3, 3)
   expect densest.layers(2, edges_of([(0, 1, -1)])) fails :negative_weight(0, -1)
   expect densest.layers(5, triangle_with_tail, forced: [5]) fails :unknown_forced_node(5)
+}
+
+fn expect_refusal(node_count: Size, edges: [Edge], forced: [Int], expected: Problem) {
+  expect densest.find(node_count, edges, forced) fails problem and problem == expected
+  expect densest.layers(node_count, edges, forced) fails problem and problem == expected
+}
+
+test "faults are reported in order: each edge, the total weight, and each forced node" {
+  var edges = edges_of([(0, 1, Int.max_value()), (0, 1, 1), (7, 8, -2), (9, 0, 1)])
+  forced: List<Int> = [1, 6, -5]
+  expect_refusal(2, edges, forced, :unknown_node(2, 7))
+  edges[2].a = 0
+  expect_refusal(2, edges, forced, :unknown_node(2, 8))
+  edges[2].b = 0
+  expect_refusal(2, edges, forced, :negative_weight(2, -2))
+  edges[2].weight = 0
+  expect_refusal(2, edges, forced, :unknown_node(3, 9))
+  edges[3].a = 0
+  expect_refusal(2, edges, forced, :too_heavy)
+  edges[0].weight = 1
+  expect_refusal(2, edges, forced, :unknown_forced_node(6))
+  expect_refusal(7, edges, forced, :unknown_forced_node(-5))
+}
+
+test "any other fault is reported ahead of having no nodes" {
+  expect_refusal(0, edges_of([(0, 0, 1)]), [], :unknown_node(0, 0))
+  expect_refusal(0, [], [0], :unknown_forced_node(0))
 }
