@@ -5,7 +5,14 @@ test "a refusal says which edge or node is wrong" {
   expect validate(2, [good, Edge { ..good, weight: -4 }], []) fails :negative_weight(1, -4)
   expect validate(2, [good], [1, 2]) fails :unknown_forced_node(2)
   expect validate(2, [good], [-1]) fails :unknown_forced_node(-1)
+}
+
+test "each problem's message has its numbers in the right places" {
   expect "{Problem.unknown_node(1, 2)}" == "edge 1 ends at node 2, which isn't in the graph"
+  expect "{Problem.negative_weight(3, -4)}" == "edge 3 has the negative weight -4"
+  expect "{Problem.unknown_forced_node(-5)}" == "forced node -5 isn't in the graph"
+  expect "{Problem.too_heavy}" == "the weights add up to more than 9223372036854775807"
+  expect "{Problem.no_nodes}" == "a graph with no nodes has no densest set"
 }
 
 test "the weights can add up to the largest Int, and no more" {
