@@ -1,3 +1,5 @@
+import random
+
 const triangle_with_tail = [
   Edge { a: 0, b: 1, weight: 2 },
   Edge { a: 1, b: 2, weight: 2 },
@@ -47,3 +49,20 @@ test "the cut is the largest of the best sets" (
 }
 
 fn has(set: Int, node: Int) -> Bool { (set >> node) & 1 == 1 }
+
+test "on a forest, the head start leaves nothing to push" (seed: u64) {
+  var rng = random.new(seed), edges = List<Edge>()
+  var nodes = List<Int>.filled_by(1 + rng.below(300), node => node)
+  rng.shuffle(edit nodes)
+  reach = [1, 3, nodes.size][rng.below(3)]
+  for at in 1..nodes.size {
+    if rng.chance(0.05) { continue }
+    parent = nodes[at - 1 - rng.below(min(at, reach))]
+    edges.push(Edge { a: nodes[at], b: parent, weight: rng.below(100) })
+  }
+
+  own_weights = nodes.map(_ => rng.below(20))
+  var network = Network(own_weights, edges, Fraction(300 + rng.below(200), 7))
+  network.flow_along_forest()
+  expect network.start_round().active.is_empty()
+}
