@@ -1,23 +1,55 @@
-// Divides a large graph of each shape.
-import densest
+// Divides a large graph of each shape, with and without forced nodes, and with weights that add up
+// to the limit. The package checks that each answer is the densest.
+import densest { Edge, Layer }
 import ../bench/shapes { Shape }
 
 const node_count = 50_000
 
-fn main() -> u8 {
-  for shape in Shape.all {
-    edges = shape.edges(node_count)
-    layers = densest.layers(node_count, edges)
-    if layers.sum(layer => layer.weight) != edges.sum(edge => edge.weight) {
-      Log.line("{shape.name}: the layers' weights don't add up to the graph's")
-      return 1
-    }
+type Mistake { description: Text }
 
-    if densest.find(node_count, edges) != layers[0] {
-      Log.line("{shape.name}: the densest set isn't the first layer")
-      return 1
+fn main() -> u8 {
+  every_third = List<Int>.filled_by(node_count / 3, at => 3 * at)
+  forced_sets = [List<Int>(), [node_count - 1, 7, node_count / 2], every_third]
+  for shape in Shape.all {
+    for forced in forced_sets {
+      try_weights(shape.edges(node_count), forced) catch Mistake(mistake) {
+        Log.line("{shape.name}, with {forced.size} forced nodes: {mistake.description}")
+        return 1
+      }
     }
   }
 
   0
+}
+
+fn try_weights(edges: [Edge], forced: [Int]) {
+  light = divide(edges, forced)
+  compare_with_find(edges, forced, light[0])
+
+  total = edges.sum(edge => edge.weight)
+  factor = Int.max_value() / total
+  var heavy = edges.map(edge => Edge { ..edge, weight: edge.weight * factor })
+  expected = light.map(layer => (layer.nodes, layer.weight * factor))
+  if divide(heavy, forced).map(layer => (layer.nodes, layer.weight)) != expected {
+    fail Mistake { description: "multiplying every weight changed the layers" }
+  }
+
+  // This makes the total exactly the limit, and breaks some ties by a tiny margin.
+  heavy[0].weight += Int.max_value() % total
+  compare_with_find(heavy, forced, divide(heavy, forced)[0])
+}
+
+fn divide(edges: [Edge], forced: [Int]) -> List<Layer> {
+  layers = densest.layers(node_count, edges, forced)
+  if layers.sum(layer => layer.weight) != edges.sum(edge => edge.weight) {
+    fail Mistake { description: "the layers' weights don't add up to the graph's" }
+  }
+
+  layers
+}
+
+fn compare_with_find(edges: [Edge], forced: [Int], first: Layer) {
+  if densest.find(node_count, edges, forced) != first {
+    fail Mistake { description: "the densest set isn't the first layer" }
+  }
 }
