@@ -51,6 +51,8 @@ pub fn Evidence.confirms(
   }
 
   claim if result { densities_fall(layers) }
+  claim result == (@tiers.size == node_count and @supports(edges, forced, layers))
+  claim never panics
 
   claim if result and layers.size == @levels.size {
     every node in 0..node_count { is_taken(layers, node) }
@@ -68,20 +70,21 @@ pub fn Evidence.confirms(
 }
 
 fn Evidence.check(self, edges: [Edge], forced: [Int], layers: [Layer]) -> Bool {
-  proved require is_graph(@tiers.size, edges)
-  claim if result { @supports(edges, forced, layers) }
+  proved require is_valid(@tiers.size, edges, forced)
+  claim result == @supports(edges, forced, layers)
+  claim never panics
 
   @shares.size == edges.size
     and layers.size <= @levels.size
     and @tiers.all(tier => 0 <= tier < @levels.size)
-    and forced.all(node => @tiers[node] == 0)
+    and forced.all(node => @tiers.get(node) == 0)
     and @check_levels()
     and @check_layers(edges, layers)
     and @check_loads(edges, forced, layers.size)
 }
 
 fn Evidence.check_levels(self) -> Bool {
-  claim if result { @levels_fall() }
+  claim result == @levels_fall()
 
   for tier in 1..@levels.size {
     if not @levels[tier].is_below(@levels[tier - 1]) { return false }
@@ -93,22 +96,26 @@ fn Evidence.check_levels(self) -> Bool {
 // Each layer has to have its tier's nodes, weight and level.
 fn Evidence.check_layers(self, edges: [Edge], layers: [Layer]) -> Bool {
   proved require @fits(edges), layers.size <= @levels.size
-  claim if result {
-    every tier, layer in layers { @is_tier(edges, tier, layer) }
-  }
+  proved require edges.sum(edge => edge.weight) <= Int.max_value()
+  claim result == every tier, layer in layers { @is_tier(edges, tier, layer) }
+  claim never panics
 
   members = @tier_members()
   weights = @tier_weights(edges)
   for tier, layer in layers {
+    proof if @is_tier(edges, tier, layer) { one_listing(self, tier, layer.nodes, members[tier]) }
     if layer.nodes.is_empty() or layer.nodes != members[tier] { return false }
     if layer.weight != weights[tier] or layer.density != @levels[tier] { return false }
-    if layer.density != Fraction(layer.weight, layer.nodes.size) { return false }
+    Fraction { numerator, denominator } = layer.density
+    if i128(numerator) * layer.nodes.size != i128(layer.weight) * denominator { return false }
   }
 
   true
 }
 
 fn Evidence.tier_members(self) -> List<List<Int>> {
+  proved require every tier in @tiers { 0 <= tier < @levels.size }
+  claim never panics
   claim result.size == @levels.size
   claim every tier, nodes in result { @lists_tier(tier, nodes, @tiers.size) }
 
@@ -119,12 +126,18 @@ fn Evidence.tier_members(self) -> List<List<Int>> {
 }
 
 fn Evidence.tier_weights(self, edges: [Edge]) -> List<Int> {
-  proved require @fits(edges)
+  proved require @fits(edges), edges.sum(edge => edge.weight) <= Int.max_value()
+  claim never panics
   claim result.size == @levels.size
   claim every tier, weight in result { weight == @tier_weight(edges, tier) }
 
   var weights = List.filled(@levels.size, 0)
-  for edge in edges { weights[max(@tiers[edge.a], @tiers[edge.b])] += edge.weight }
+  for at, edge in edges {
+    invariant every weight in weights { 0 <= weight <= edges[..at].sum(each => each.weight) }
+
+    prove edges[..at + 1].sum(each => each.weight) <= Int.max_value()
+    weights[max(@tiers[edge.a], @tiers[edge.b])] += edge.weight
+  }
 
   weights
 }
@@ -133,9 +146,9 @@ fn Evidence.tier_weights(self, edges: [Edge]) -> List<Int> {
 // least its level isn't worth dropping from its own.
 fn Evidence.check_loads(self, edges: [Edge], forced: [Int], layer_count: Size) -> Bool {
   proved require @fits(edges)
-  claim if result {
-    @shares_fit(edges) and @is_balanced(edges, forced, layer_count)
-  }
+  proved require edges.sum(edge => edge.weight) <= Int.max_value(), @shares.size == edges.size
+  claim result == (@shares_fit(edges) and @is_balanced(edges, forced, layer_count))
+  claim never panics
 
   loads = @loads(edges) else return false
   is_forced = Set.of(forced)
@@ -151,21 +164,28 @@ fn Evidence.check_loads(self, edges: [Edge], forced: [Int], layer_count: Size) -
 // Returns each node's load, scaled as its shares are, or none if an end holds less than nothing.
 fn Evidence.loads(self, edges: [Edge]) -> List<i128>? {
   proved require @fits(edges)
+  proved require edges.sum(edge => edge.weight) <= Int.max_value(), @shares.size == edges.size
+  claim never panics
+  claim (result is not none) == @shares_fit(edges)
   claim if result is some(found) {
-    @shares_fit(edges)
-      and found.size == @tiers.size
-      and every node, load in found { load == @load(edges, node) }
+    found.size == @tiers.size and every node, load in found { load == @load(edges, node) }
   }
 
   var loads = List.filled(@tiers.size, i128(0))
   for at, edge in edges {
     invariant @shares_fit(edges[..at]) and loads.size == @tiers.size
     invariant every node, load in loads { load == @load(edges[..at], node) }
+    invariant every load in loads {
+      0 <= load <= edges[..at].sum(each => each.weight) * Int.max_value()
+    }
+
+    prove edges[..at + 1].sum(each => each.weight) <= Int.max_value()
 
     (tier_a, tier_b) = (@tiers[edge.a], @tiers[edge.b])
     whole = i128(edge.weight) * @levels[max(tier_a, tier_b)].denominator
     share = if tier_a == tier_b { @shares[at] } else if tier_a > tier_b { whole } else { 0 }
     if not 0 <= share <= whole { return none }
+    prove whole <= edge.weight * Int.max_value()
     loads[edge.a] += share
     loads[edge.b] += whole - share
   }

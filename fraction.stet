@@ -15,8 +15,10 @@ Fraction is Shown {
 pub fn Fraction.new(numerator: Int, denominator: Int) -> Fraction {
   require numerator >= 0, denominator > 0
   claim result.numerator * denominator == numerator * result.denominator
+  claim never panics
 
   divisor = numerator.gcd(denominator)
+  proof is_lowest(numerator, denominator, divisor, numerator / divisor, denominator / divisor)
   Fraction { numerator: numerator / divisor, denominator: denominator / divisor }
 }
 
@@ -29,3 +31,18 @@ pub fn Fraction.is_below(self, other: Fraction) -> Bool {
 
 // An approximation, for display. Different fractions can have the same one.
 pub fn Fraction.to_float(self) -> F64 { F64(@numerator) / F64(@denominator) }
+
+proof fn is_lowest(numerator: Int, denominator: Int, divisor: Int, top: Int, bottom: Int) {
+  require 0 <= top <= numerator <= Int.max_value(), 0 < bottom <= denominator <= Int.max_value()
+  require divisor == numerator.gcd(denominator)
+  require top * divisor == numerator, bottom * divisor == denominator
+  claim top.gcd(bottom) == 1
+
+  common = top.gcd(bottom)
+  larger = divisor * common
+  prove top == top / common * common and bottom == bottom / common * common
+  prove numerator == top / common * larger and denominator == bottom / common * larger
+  prove 0 < larger <= denominator
+  prove numerator % larger == 0 and denominator % larger == 0
+  prove divisor % larger == 0
+}

@@ -65,6 +65,7 @@ pub spec fn is_first_fault(
 pub fn validate(node_count: Size, edges: [Edge], forced: [Int]) fails Problem {
   claim succeeds == is_valid(node_count, edges, forced)
   claim if fails problem { is_first_fault(node_count, edges, forced, problem) }
+  claim never panics
 
   var total: i128 = 0
   for at, edge in edges {

@@ -75,10 +75,19 @@ spec fn Evidence.is_tier(self, edges: [Edge], tier: Int, layer: Layer) -> Bool {
 
 spec fn Evidence.supports(self, edges: [Edge], forced: [Int], layers: [Layer]) -> Bool {
   @fits(edges)
+    and @shares.size == edges.size
     and layers.size <= @levels.size
     and (every node in forced { @tier(node) == 0 })
     and @levels_fall()
     and @shares_fit(edges)
     and @is_balanced(edges, forced, layers.size)
     and every tier, layer in layers { @is_tier(edges, tier, layer) }
+}
+
+proof fn one_listing(evidence: Evidence, tier: Int, nodes: [Int], others: [Int]) {
+  require evidence.lists_tier(tier, nodes, evidence.tiers.size)
+  require evidence.lists_tier(tier, others, evidence.tiers.size)
+  claim nodes == others
+
+  same_members_sorted(nodes, others, (a, b) => a < b)
 }
