@@ -7,8 +7,11 @@
 // The flow is found by push-relabel. The graph library's max_flow won't do, since its capacities
 // are u32s, and these are weights times the candidate's denominator.
 
+part proofs/network
+
 import ./fraction { Fraction }
-import ./input { Edge }
+import ./input { Edge, is_graph }
+import ./trial { Trial, edge_at, excess_is_bounded, item, whole_is_bounded }
 
 pub data Cut {
   is_dense: List<Bool>,
@@ -19,6 +22,9 @@ pub data Cut {
 // The dense side is the largest set S that maximizes weight(S) - candidate * size(S), where the
 // weight of S is that of the edges inside it plus the `own_weights` of its nodes.
 pub fn minimum_cut(own_weights: [Int], edges: [Edge], candidate: Fraction) -> Cut {
+  spec trial = Trial { own_weights, edges, candidate }
+  proved require trial.is_valid()
+
   var network = Network(own_weights, edges, candidate)
   network.flow_along_forest()
   network.maximize_flow()
@@ -45,6 +51,9 @@ type Network {
   labels: List<Int>,
   // The label of a node that can't reach one that has room.
   cut_off: Size,
+  trial: ProofOnly<Trial>,
+  // For each arc, the position of its edge.
+  edge_ids: ProofOnly<List<Int>>,
 }
 
 // What push-relabel keeps track of between two measurements of the labels.
@@ -58,43 +67,113 @@ type Round {
 }
 
 fn Network.new(own_weights: [Int], edges: [Edge], candidate: Fraction) -> Network {
+  spec trial = Trial { own_weights, edges, candidate }
+  proved require trial.is_valid()
+  claim result.trial == trial and result.is_sound()
+  claim every label in result.labels { label == 0 }
+  claim never panics
+
   node_count = own_weights.size
   scale = i128(candidate.denominator)
   var excess = own_weights.map(weight => scale * weight - candidate.numerator)
 
   // Each entry starts at the end of its node's arcs, and moves back as they're filled in.
-  var first_arc = List.filled(node_count + 1, 0)
-  for edge in edges {
-    first_arc[edge.a] += 1
-    first_arc[edge.b] += 1
-  }
-
-  for node in 0..node_count { first_arc[node + 1] += first_arc[node] }
-
+  var first_arc = ends_of_arcs(node_count, edges)
   var arcs = List.filled(2 * edges.size, Arc { target: 0, opposite: 0, share: 0 })
   var arcs_from_a = List<Int>()
-  for edge in edges {
+  spec starts = [0] + first_arc
+  spec halves = range_list(0, edges.size).map(id => trial.whole(id) / 2)
+  spec var edge_ids = arcs.map(_ => -1)
+  prove trial.shares_fit(halves)
+  for id, edge in edges {
+    invariant arcs_from_a.size == id and edge_ids.size == arcs.size
+    invariant edge_ids.count(each => each < 0) == 2 * (edges.size - id)
+    invariant every node, start in first_arc { start == starts[node] + degree(edges[id..], node) }
+    invariant every node, start in first_arc { starts[node] <= start <= starts[node + 1] }
+    invariant every done, at in arcs_from_a {
+      is_pair(trial, arcs, edge_ids, done, at) and arcs[at].share == halves[done]
+    }
+
+    invariant every at, done in edge_ids { done < 0 or is_end(arcs, arcs_from_a, done, at) }
+    invariant every done, at in arcs_from_a {
+      first_arc[edges[done].a] <= at < starts[edges[done].a + 1]
+        and first_arc[edges[done].b] <= arcs[at].opposite < starts[edges[done].b + 1]
+    }
+
+    invariant every node, amount in excess { amount == trial.excess_before(halves, node, id) }
+
+    proof {
+      whole_is_bounded(trial, id)
+      excess_is_bounded(trial, halves, edge.a, id)
+      excess_is_bounded(trial, halves, edge.b, id)
+    }
+
     whole = scale * edge.weight
     share = whole / 2
+    prove whole == trial.whole(id) and share == halves[id]
     excess[edge.a] += share
     excess[edge.b] += whole - share
     first_arc[edge.a] -= 1
     from_a = first_arc[edge.a]
     first_arc[edge.b] -= 1
     from_b = first_arc[edge.b]
+    prove starts[edge.a] <= from_a < starts[edge.a + 1]
+      and starts[edge.b] <= from_b < starts[edge.b + 1]
+    prove from_a != from_b and edge_ids[from_a] < 0 and edge_ids[from_b] < 0
     arcs[from_a] = Arc { target: edge.b, opposite: from_b, share }
     arcs[from_b] = Arc { target: edge.a, opposite: from_a, share: whole - share }
     arcs_from_a.push(from_a)
+    spec edge_ids = edge_ids.with_item_at(from_a, id).with_item_at(from_b, id)
   }
 
-  Network {
+  network = Network {
     arcs,
     first_arc,
     arcs_from_a,
     excess,
     labels: List.filled(node_count, 0),
     cut_off: node_count,
+    trial: proof_only(trial),
+    edge_ids: proof_only(edge_ids),
   }
+
+  prove network.shares() == halves
+  prove every at, id in edge_ids { is_end(network.arcs, network.arcs_from_a, id, at) }
+  network
+}
+
+// Returns where each node's arcs end, and then where they all do.
+fn ends_of_arcs(node_count: Size, edges: [Edge]) -> List<Int> {
+  proved require is_graph(node_count, edges)
+  claim result.size == node_count + 1 and is_layout(edges, [0] + result)
+  claim never panics
+
+  var ends = List.filled(node_count + 1, 0)
+  for id, edge in edges {
+    invariant every node, count in ends {
+      count == degree(edges[..id], node) and 0 <= count <= 2 * id
+    }
+
+    ends[edge.a] += 1
+    ends[edge.b] += 1
+  }
+
+  prove ends_below(edges, 0) == 0
+  prove every node in 0..=node_count {
+    ends_below(edges, node + 1) == ends_below(edges, node) + degree(edges, node)
+  }
+
+  for node in 0..node_count {
+    invariant every each, end in ends {
+      end == if each <= node { ends_below(edges, each + 1) } else { degree(edges, each) }
+    }
+
+    invariant every end in ends { 0 <= end <= 2 * edges.size }
+
+    ends[node + 1] += ends[node]
+  }
+
+  ends
 }
 
 // A head start: from the leaves of a spanning forest inward, each node settles its excess or its

@@ -1,0 +1,90 @@
+// How a network stands for its trial, whatever has been pushed.
+
+part of cut
+
+spec fn degree(edges: [Edge], node: Int) -> Int {
+  edges.sum(edge => Int(edge.a == node) + Int(edge.b == node))
+}
+
+spec fn ends_below(edges: [Edge], node: Int) -> Int {
+  edges.sum(edge => Int(edge.a < node) + Int(edge.b < node))
+}
+
+spec fn never_falls(numbers: [Int]) -> Bool {
+  every j in 0..numbers.size {
+    every i in 0..j { numbers[i] <= numbers[j] }
+  }
+}
+
+// Whether starts[node]..starts[node + 1] has just enough room for each node's arcs.
+spec fn is_layout(edges: [Edge], starts: [Int]) -> Bool {
+  never_falls(starts)
+    and (every start in starts { 0 <= start <= 2 * edges.size })
+    and every node in 0..starts.size - 1 { starts[node + 1] == starts[node] + degree(edges, node) }
+}
+
+// Whether the arc at `from_a` and its opposite are the two ends of edge `id`, and share all of it.
+spec fn is_pair(trial: Trial, arcs: [Arc], edge_ids: [Int], id: Int, from_a: Int) -> Bool {
+  if not 0 <= from_a < arcs.size { return false }
+  from_b = arcs[from_a].opposite
+  0 <= from_b < arcs.size
+    and from_b != from_a
+    and arcs[from_b].opposite == from_a
+    and item(edge_ids, from_a) == id
+    and item(edge_ids, from_b) == id
+    and arcs[from_a].target == edge_at(trial.edges, id).b
+    and arcs[from_b].target == edge_at(trial.edges, id).a
+    and arcs[from_a].share >= 0
+    and arcs[from_b].share >= 0
+    and arcs[from_a].share + arcs[from_b].share == trial.whole(id)
+}
+
+// Whether the arc at this position is one of the two ends of edge `id`.
+spec fn is_end(arcs: [Arc], arcs_from_a: [Int], id: Int, at: Int) -> Bool {
+  0 <= id < arcs_from_a.size
+    and 0 <= arcs_from_a[id] < arcs.size
+    and (at == arcs_from_a[id] or at == arcs[arcs_from_a[id]].opposite)
+}
+
+spec fn Network.shares(self) -> List<Int> {
+  @arcs_from_a.map(at => if 0 <= at < @arcs.size { @arcs[at].share } else { 0 })
+}
+
+spec fn Network.has_sizes(self) -> Bool {
+  @trial.own_weights.size == @cut_off
+    and @excess.size == @cut_off
+    and @labels.size == @cut_off
+    and @first_arc.size == @cut_off + 1
+    and @arcs_from_a.size == @trial.edges.size
+    and @edge_ids.size == @arcs.size
+}
+
+spec fn Network.has_arc(self, node: Int, at: Int) -> Bool {
+  0 <= node < @first_arc.size - 1 and @first_arc[node] <= at < @first_arc[node + 1]
+}
+
+// Every position that the network stores is in range.
+spec fn Network.is_linked(self) -> Bool {
+  @has_sizes()
+    and never_falls(@first_arc)
+    and (every start in @first_arc { 0 <= start <= @arcs.size })
+    and every arc in @arcs { @has_arc(arc.target, arc.opposite) }
+}
+
+spec fn arcs_match(trial: Trial, arcs: [Arc], arcs_from_a: [Int], edge_ids: [Int]) -> Bool {
+  opaque
+  (every id, from_a in arcs_from_a { is_pair(trial, arcs, edge_ids, id, from_a) })
+    and every at, id in edge_ids { is_end(arcs, arcs_from_a, id, at) }
+}
+
+spec fn is_excess(trial: Trial, shares: [Int], excess: [i128]) -> Bool {
+  opaque
+  every node, amount in excess { amount == trial.excess(shares, node) }
+}
+
+spec fn Network.is_sound(self) -> Bool {
+  @trial.is_valid()
+    and @is_linked()
+    and arcs_match(@trial, @arcs, @arcs_from_a, @edge_ids)
+    and is_excess(@trial, @shares(), @excess)
+}
