@@ -11,7 +11,9 @@ part proofs/network
 
 import ./fraction { Fraction }
 import ./input { Edge, is_graph }
-import ./trial { Trial, edge_at, excess_is_bounded, item, whole_is_bounded }
+import ./trial {
+  Trial, edge_at, excess_is_bounded, item, largest_amount, share_moves, whole_is_bounded,
+}
 
 pub data Cut {
   is_dense: List<Bool>,
@@ -180,7 +182,14 @@ fn ends_of_arcs(node_count: Size, edges: [Edge]) -> List<Int> {
 // room with its parent, as far as their edge allows. On a path or a tree that's already a maximum
 // flow, where pushing alone can take quadratic time.
 fn Network.flow_along_forest(edit self) {
+  proved require @is_sound()
+  claim @is_sound() and @trial == old @trial and @labels == old @labels
+  claim never panics
+
   for down in reverse @spanning_forest() {
+    invariant @is_sound() and @has_links_of(old self) and @labels == old @labels
+
+    proof arc_is_paired(self, down)
     Arc { target: child, opposite: up, share: parent_share } = @arcs[down]
     @push(child, up, @excess[child].clamp(-parent_share, @arcs[up].share))
   }
@@ -188,11 +197,18 @@ fn Network.flow_along_forest(edit self) {
 
 // Returns the arcs from parents to children, in breadth-first order.
 fn Network.spanning_forest(self) -> List<Int> {
+  proved require @is_linked()
+  claim every at in result { 0 <= at < @arcs.size }
+  claim never panics
+  claim terminates
+
   var forest = List<Int>(), is_reached = List.filled(@excess.size, false), done = 0
   for root in 0..@excess.size {
     if replace(edit is_reached[root], true) { continue }
     var node: Int = root
     loop {
+      decreases is_reached.count(each => not each) + forest.size - done
+
       for at in @first_arc[node]..@first_arc[node + 1] {
         if not replace(edit is_reached[@arcs[at].target], true) { forest.push(at) }
       }
@@ -208,11 +224,18 @@ fn Network.spanning_forest(self) -> List<Int> {
 
 // Moves weight from a node along one of its arcs, or back if the amount is negative.
 fn Network.push(edit self, node: Int, at: Int, amount: i128) {
+  proved require @is_sound(), @has_arc(node, at)
+  proved require -@arcs[@arcs[at].opposite].share <= amount <= @arcs[at].share
+  claim @is_after_push(old self, node, at, amount) and @is_sound()
+  claim never panics
+
+  proof push_has_room(self, node, at)
   Arc { target, opposite, .. } = @arcs[at]
   @arcs[at].share -= amount
   @arcs[opposite].share += amount
   @excess[node] -= amount
   @excess[target] += amount
+  proof push_is_sound(old self, self, node, at, amount)
 }
 
 // Moves weight until every node with an excess is cut off. It leaves the labels exact.

@@ -73,3 +73,18 @@ proof fn held_is_bounded(trial: Trial, shares: [Int], node: Int, end: Int) {
 
   if end > 0 { held_is_bounded(trial, shares, node, end - 1) }
 }
+
+pub proof fn share_moves(trial: Trial, shares: [Int], at: Int, share: Int, node: Int) {
+  require 0 <= at < shares.size, shares.size == trial.edges.size
+
+  spec moved = shares.with_item_at(at, share)
+  claim trial.excess(moved, node) - trial.held(moved, node, at)
+    == trial.excess(shares, node) - trial.held(shares, node, at)
+
+  sum_differs_at(
+    range_list(0, shares.size),
+    at,
+    each => trial.held(moved, node, each),
+    each => trial.held(shares, node, each),
+  )
+}

@@ -88,3 +88,94 @@ spec fn Network.is_sound(self) -> Bool {
     and arcs_match(@trial, @arcs, @arcs_from_a, @edge_ids)
     and is_excess(@trial, @shares(), @excess)
 }
+
+spec fn Network.source(self, at: Int) -> Int { @arcs[@arcs[at].opposite].target }
+
+proof fn arc_is_paired(network: Network, at: Int) {
+  require network.is_sound(), 0 <= at < network.arcs.size
+
+  spec arc = network.arcs[at]
+  spec id = network.edge_ids[at]
+  claim is_end(network.arcs, network.arcs_from_a, id, at)
+  claim is_pair(network.trial, network.arcs, network.edge_ids, id, network.arcs_from_a[id])
+  claim network.arcs[arc.opposite].opposite == at and network.has_arc(network.source(at), at)
+  claim network.trial.whole(id) <= largest_amount()
+
+  unfold arcs_match(network.trial, network.arcs, network.arcs_from_a, network.edge_ids)
+  whole_is_bounded(network.trial, id)
+}
+
+proof fn shares_fit(network: Network) {
+  require network.is_sound()
+  claim network.trial.shares_fit(network.shares())
+}
+
+proof fn push_has_room(network: Network, node: Int, at: Int) {
+  require network.is_sound(), network.has_arc(node, at)
+
+  spec arc = network.arcs[at]
+  claim arc.opposite != at
+  claim 0 <= arc.share <= largest_amount()
+    and 0 <= network.arcs[arc.opposite].share <= largest_amount()
+  claim every excess in network.excess { -Int.max_value() <= excess <= largest_amount() }
+
+  arc_is_paired(network, at)
+  shares_fit(network)
+  prove every each, excess in network.excess { -Int.max_value() <= excess <= largest_amount() } by {
+    excess_is_bounded(network.trial, network.shares(), each, network.trial.edges.size)
+  }
+}
+
+spec fn Network.has_links_of(self, other: Network) -> Bool {
+  @trial == other.trial
+    and @first_arc == other.first_arc
+    and @arcs.size == other.arcs.size
+    and @cut_off == other.cut_off
+}
+
+spec fn Network.is_after_push(self, before: Network, node: Int, at: Int, amount: Int) -> Bool {
+  Arc { target, opposite, .. } = before.arcs[at]
+  @has_links_of(before)
+    and @labels == before.labels
+    and @arcs_from_a == before.arcs_from_a
+    and @edge_ids == before.edge_ids
+    and @excess.size == before.excess.size
+    and (every each, arc in @arcs {
+      arc.target == before.arcs[each].target
+        and arc.opposite == before.arcs[each].opposite
+        and arc.share == before.arcs[each].share + moved_to(each, at, opposite, amount)
+    })
+    and every each, excess in @excess {
+      excess == before.excess[each] + moved_to(each, node, target, amount)
+    }
+}
+
+// What one position gains when an amount moves between two.
+spec fn moved_to(position: Int, from: Int, to: Int, amount: Int) -> Int {
+  (if position == to { amount } else { 0 }) - (if position == from { amount } else { 0 })
+}
+
+proof fn push_is_sound(before: Network, after: Network, node: Int, at: Int, amount: Int) {
+  require before.is_sound(), before.has_arc(node, at), after.is_after_push(before, node, at, amount)
+  require -before.arcs[before.arcs[at].opposite].share <= amount <= before.arcs[at].share
+  claim after.is_sound()
+
+  arc_is_paired(before, at)
+  trial = before.trial
+  id = before.edge_ids[at]
+  share = after.shares()[id]
+  unfold arcs_match(trial, before.arcs, before.arcs_from_a, before.edge_ids)
+  prove every each, from_a in after.arcs_from_a {
+    is_pair(trial, after.arcs, after.edge_ids, each, from_a)
+  } by {
+    prove is_pair(trial, before.arcs, before.edge_ids, each, from_a)
+    cases each == id
+  }
+
+  prove arcs_match(trial, after.arcs, after.arcs_from_a, after.edge_ids)
+  prove after.shares() == before.shares().with_item_at(id, share)
+  prove every each, excess in after.excess { excess == trial.excess(after.shares(), each) } by {
+    share_moves(trial, before.shares(), id, share, each)
+    prove before.excess[each] == trial.excess(before.shares(), each)
+  }
+}
