@@ -7,7 +7,7 @@
 // The flow is found by push-relabel. The graph library's max_flow won't do, since its capacities
 // are u32s, and these are weights times the candidate's denominator.
 
-part proofs/network
+part proofs/labels, proofs/network
 
 import ./fraction { Fraction }
 import ./input { Edge, is_graph }
@@ -254,22 +254,54 @@ fn Network.maximize_flow(edit self) {
 
 // Sets each label to the exact distance, by a breadth-first search from the nodes that have room.
 fn Network.start_round(edit self) -> Round {
+  spec before = old self
+  proved require @is_linked()
+  claim @is_relabeled(before) and before.is_labeling(@labels) and before.bounds_labelings(@labels)
+  claim result.next_arc == @first_arc
+  claim every node in result.active { @is_active(node) }
+  claim result.active.size > 0 or every node in 0..@cut_off { not @is_active(node) }
+  claim never panics
+  claim terminates
+
   var reached = List<Int>()
   for node, excess in @excess {
+    invariant every each in 0..node {
+      @labels[each] == if @excess[each] < 0 { 0 } else { @cut_off }
+    }
+
+    invariant every each in reached { 0 <= each < node and @excess[each] < 0 }
+    invariant every each in 0..node { @excess[each] >= 0 or reached.has(each) }
+    invariant reached.size + @labels[..node].count(label => label == @cut_off) == node
+
     @labels[node] = if excess < 0 { 0 } else { @cut_off }
     if excess < 0 { reached.push(node) }
   }
 
   var round = Round { next_arc: @first_arc }, done = 0
   while reached.get(done) is some(node) {
-    done += 1
+    invariant @is_relabeled(before) and before.has_searched(@labels, reached, done)
+    invariant every each in round.active { @is_active(each) }
+    invariant round.active.size > 0 or every at in 0..done { @excess[reached[at]] <= 0 }
+    decreases @cut_off - done
+
     if @excess[node] > 0 { round.active.push_front(node) }
-    for arc in @arcs[@first_arc[node]..@first_arc[node + 1]] {
+    spec queued = reached
+    for offset, arc in @arcs[@first_arc[node]..@first_arc[node + 1]] {
+      invariant @is_relabeled(before) and before.has_searched(@labels, reached, done)
+      invariant queued.is_prefix_of(reached)
+      invariant every each in round.active { @is_active(each) }
+      invariant every at in @first_arc[node]..@first_arc[node] + offset {
+        @arcs[@arcs[at].opposite].share <= 0 or @labels[@arcs[at].target] <= @labels[node] + 1
+      }
+
       if @labels[arc.target] == @cut_off and @arcs[arc.opposite].share > 0 {
+        proof neighbor_is_reached(before, @labels, reached, done, @first_arc[node] + offset)
         @labels[arc.target] = @labels[node] + 1
         reached.push(arc.target)
       }
     }
+
+    done += 1
   }
 
   round
