@@ -7,7 +7,7 @@
 // The flow is found by push-relabel. The graph library's max_flow won't do, since its capacities
 // are u32s, and these are weights times the candidate's denominator.
 
-part proofs/labels, proofs/network
+part proofs/labels, proofs/network, proofs/progress
 
 import ./fraction { Fraction }
 import ./input { Edge, is_graph }
@@ -26,6 +26,7 @@ pub data Cut {
 pub fn minimum_cut(own_weights: [Int], edges: [Edge], candidate: Fraction) -> Cut {
   spec trial = Trial { own_weights, edges, candidate }
   proved require trial.is_valid()
+  claim terminates
 
   var network = Network(own_weights, edges, candidate)
   network.flow_along_forest()
@@ -65,7 +66,9 @@ type Round {
   // The nodes that have an excess to push. They take turns, since always choosing the highest label
   // was over ten times slower on long, thin graphs.
   active: Deque<Int> = Deque(),
-  work: Int = 0,
+  // Labels drift below the true distances, so they're measured again after about as much work as
+  // measuring them takes.
+  work_left: Size,
 }
 
 fn Network.new(own_weights: [Int], edges: [Edge], candidate: Fraction) -> Network {
@@ -240,13 +243,32 @@ fn Network.push(edit self, node: Int, at: Int, amount: i128) {
 
 // Moves weight until every node with an excess is cut off. It leaves the labels exact.
 fn Network.maximize_flow(edit self) {
+  proved require @is_flowing()
+  claim @is_flowing() and @trial == old @trial and @bounds_labelings(@labels)
+  claim every node in 0..@cut_off { not @is_active(node) }
+  claim never panics
+  claim terminates
+
   loop {
+    invariant @is_flowing() and @trial == old @trial
+    decreases (@headroom(), @height())
+
+    spec unmeasured = self
+    proof progress_is_limited(self)
     var round = @start_round()
+    prove @is_flowing() and @bounds_labelings(@labels)
     if round.active.is_empty() { return }
 
-    // Labels drift below the true distances, so they're measured again after about as much work as
-    // measuring them takes.
-    while round.work <= @arcs.size + @labels.size and round.active.pop_front() is some(node) {
+    spec measured = self
+    spec fresh = round
+    proof labels_rise(unmeasured.labels, @labels, @cut_off)
+    prove @is_ahead_of(unmeasured) or @is_even_with(unmeasured)
+    while round.work_left > 0 and round.active.pop_front() is some(node) {
+      invariant @is_in_round(round) and @trial == old @trial
+      invariant @is_ahead_of(measured) or (self == measured and identical(round, fresh))
+      decreases (@headroom(), @height(), round.active.size)
+
+      proof progress_is_limited(self)
       @discharge(node, edit round)
     }
   }
@@ -257,7 +279,7 @@ fn Network.start_round(edit self) -> Round {
   spec before = old self
   proved require @is_linked()
   claim @is_relabeled(before) and before.is_labeling(@labels) and before.bounds_labelings(@labels)
-  claim result.next_arc == @first_arc
+  claim result.next_arc == @first_arc and result.work_left > 0
   claim every node in result.active { @is_active(node) }
   claim result.active.size > 0 or every node in 0..@cut_off { not @is_active(node) }
   claim never panics
@@ -277,7 +299,7 @@ fn Network.start_round(edit self) -> Round {
     if excess < 0 { reached.push(node) }
   }
 
-  var round = Round { next_arc: @first_arc }, done = 0
+  var round = Round { next_arc: @first_arc, work_left: @arcs.size + @labels.size + 1 }, done = 0
   while reached.get(done) is some(node) {
     invariant @is_relabeled(before) and before.has_searched(@labels, reached, done)
     invariant every each in round.active { @is_active(each) }
@@ -309,13 +331,39 @@ fn Network.start_round(edit self) -> Round {
 
 // Pushes a node's excess to neighbors with a lower label, until it has none or is cut off.
 fn Network.discharge(edit self, node: Int, edit round: Round) {
+  proved require @is_in_round(round), 0 <= node < @cut_off, @excess[node] >= 0
+  claim @is_in_round(round) and @trial == old @trial
+  claim @is_ahead_of(old self)
+    or (@is_even_with(old self)
+      and round.active.size == old round.active.size
+      and not (old self).is_active(node))
+  claim never panics
+  claim terminates
+
   while @labels[node] < @cut_off {
+    invariant @is_in_round(round) and @has_links_of(old self) and @excess[node] >= 0
+    invariant @is_ahead_of(old self)
+      or (@is_even_with(old self)
+        and round.active.size == old round.active.size
+        and @is_active(node) == (old self).is_active(node))
+    decreases @cut_off - @labels[node]
+
     lower = @labels[node] - 1
     for at in round.next_arc[node]..@first_arc[node + 1] {
+      invariant @is_in_round(round) and @has_links_of(old self) and @excess[node] >= 0
+      invariant @is_ahead_of(old self)
+        or (@is_even_with(old self)
+          and round.active.size == old round.active.size
+          and @is_active(node) == (old self).is_active(node))
+      invariant @labels[node] == lower + 1 and @is_blocked(node, at)
+
+      proof arc_is_level(self, node, at)
       arc = @arcs[at]
       if arc.share == 0 or @labels[arc.target] != lower { continue }
       amount = min(@excess[node], arc.share)
+      spec before = self
       @push(node, at, amount)
+      proof push_is_downhill(before, self, round, node, at, amount)
       if 0 < @excess[arc.target] <= amount { round.active.push_back(arc.target) }
       if @excess[node] == 0 {
         round.next_arc[node] = at
@@ -329,13 +377,27 @@ fn Network.discharge(edit self, node: Int, edit round: Round) {
 
 // Raises a node's label to just above that of the lowest neighbor that it can push to.
 fn Network.relabel(edit self, node: Int, edit round: Round) {
+  proved require @is_in_round(round), 0 <= node < @cut_off, @excess[node] >= 0
+  proved require @labels[node] < @cut_off, @is_blocked(node, @first_arc[node + 1])
+  claim @is_in_round(round)
+    and @is_relabeled(old self)
+    and round.active.size == old round.active.size
+  claim @labels[node] > (old @labels)[node] and @headroom() < (old self).headroom()
+  claim never panics
+
   var label: Int = @cut_off
   arcs = @arcs[@first_arc[node]..@first_arc[node + 1]]
-  for arc in arcs {
+  for offset, arc in arcs {
+    invariant @labels[node] < label <= @cut_off
+    invariant every at in @first_arc[node]..@first_arc[node] + offset {
+      @arcs[at].share <= 0 or label <= @labels[@arcs[at].target] + 1
+    }
+
     if arc.share > 0 { label = min(label, @labels[arc.target] + 1) }
   }
 
   @labels[node] = label
+  proof relabel_is_level(old self, self, node, label)
   round.next_arc[node] = @first_arc[node]
-  round.work += arcs.size + 1
+  round.work_left = max(round.work_left - arcs.size - 1, 0)
 }
