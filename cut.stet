@@ -11,9 +11,8 @@ part proofs/labels, proofs/network, proofs/progress
 
 import ./fraction { Fraction }
 import ./input { Edge, is_graph }
-import ./trial {
-  Trial, edge_at, excess_is_bounded, item, largest_amount, share_moves, whole_is_bounded,
-}
+import ./sums { NodeSet, edge_at, item }
+import ./trial { Trial, excess_is_bounded, largest_amount, share_moves, whole_is_bounded }
 
 pub data Cut {
   is_dense: List<Bool>,
@@ -26,11 +25,14 @@ pub data Cut {
 pub fn minimum_cut(own_weights: [Int], edges: [Edge], candidate: Fraction) -> Cut {
   spec trial = Trial { own_weights, edges, candidate }
   proved require trial.is_valid()
+  claim trial.is_cut(result.shares, NodeSet { flags: result.is_dense })
+  claim never panics
   claim terminates
 
   var network = Network(own_weights, edges, candidate)
   network.flow_along_forest()
   network.maximize_flow()
+  proof flow_is_cut(network)
   Cut {
     is_dense: network.labels.map(label => label == network.cut_off),
     shares: network.arcs_from_a.map(at => network.arcs[at].share),
@@ -244,7 +246,7 @@ fn Network.push(edit self, node: Int, at: Int, amount: i128) {
 // Moves weight until every node with an excess is cut off. It leaves the labels exact.
 fn Network.maximize_flow(edit self) {
   proved require @is_flowing()
-  claim @is_flowing() and @trial == old @trial and @bounds_labelings(@labels)
+  claim @is_flowing() and @trial == old @trial and @bounds_labelings(@labels) and @has_gap()
   claim every node in 0..@cut_off { not @is_active(node) }
   claim never panics
   claim terminates
@@ -279,7 +281,7 @@ fn Network.start_round(edit self) -> Round {
   spec before = old self
   proved require @is_linked()
   claim @is_relabeled(before) and before.is_labeling(@labels) and before.bounds_labelings(@labels)
-  claim result.next_arc == @first_arc and result.work_left > 0
+  claim @has_gap() and result.next_arc == @first_arc and result.work_left > 0
   claim every node in result.active { @is_active(node) }
   claim result.active.size > 0 or every node in 0..@cut_off { not @is_active(node) }
   claim never panics

@@ -2,18 +2,10 @@
 
 import ./fraction { Fraction }
 import ./input { Edge, is_graph }
+import ./sums { NodeSet, edge_at, item, sum_by_node, terms_tie }
 
 // A graph, and the density that's tried on it.
 pub spec data Trial { own_weights: List<Int>, edges: List<Edge>, candidate: Fraction }
-
-// These two have a value at any position, so that the sums which use them do.
-pub spec fn item(numbers: [Int], at: Int) -> Int {
-  if 0 <= at < numbers.size { numbers[at] } else { 0 }
-}
-
-pub spec fn edge_at(edges: [Edge], at: Int) -> Edge {
-  if 0 <= at < edges.size { edges[at] } else { Edge { a: -1, b: -1, weight: 0 } }
-}
 
 pub spec fn Trial.is_valid(self) -> Bool {
   is_graph(@own_weights.size, @edges)
@@ -45,6 +37,43 @@ pub spec fn Trial.excess(self, shares: [Int], node: Int) -> Int {
 
 pub spec fn Trial.shares_fit(self, shares: [Int]) -> Bool {
   shares.size == @edges.size and every at, share in shares { 0 <= share <= @whole(at) }
+}
+
+// Whether none of a set's nodes has room, and it can't pass anything to the others.
+pub spec fn Trial.is_stuck(self, shares: [Int], set: NodeSet) -> Bool {
+  set.flags.size == @own_weights.size
+    and (every node in 0..set.flags.size { not set.has(node) or @excess(shares, node) >= 0 })
+    and every at in 0..@edges.size { @leak(shares, set, at) == 0 }
+}
+
+// What a set could pass out along one edge.
+pub spec fn Trial.leak(self, shares: [Int], set: NodeSet, at: Int) -> Int {
+  edge = edge_at(@edges, at)
+  if set.has(edge.a) == set.has(edge.b) { return 0 }
+  if set.has(edge.a) { item(shares, at) } else { @whole(at) - item(shares, at) }
+}
+
+// Whether `dense` is the largest set that's stuck, and has all the excess.
+pub spec fn Trial.is_cut(self, shares: [Int], dense: NodeSet) -> Bool {
+  @shares_fit(shares)
+    and @is_stuck(shares, dense)
+    and (every node in 0..dense.flags.size { dense.has(node) or @excess(shares, node) <= 0 })
+    and every set: NodeSet { not @is_stuck(shares, set) or set.is_within(dense) }
+}
+
+pub spec fn Trial.weight_inside(self, set: NodeSet, at: Int) -> Int {
+  edge = edge_at(@edges, at)
+  if set.has(edge.a) and set.has(edge.b) { edge.weight } else { 0 }
+}
+
+pub spec fn Trial.weight(self, set: NodeSet) -> Int {
+  range_list(0, @own_weights.size).sum(node => set.pick(node, item(@own_weights, node)))
+    + range_list(0, @edges.size).sum(at => @weight_inside(set, at))
+}
+
+// How far a set's weight is above what the candidate would give it, scaled as shares are.
+pub spec fn Trial.gain(self, set: NodeSet) -> Int {
+  @weight(set) * @candidate.denominator - @candidate.numerator * set.count()
 }
 
 // No amount is above this, so there's room to add two in an i128.
@@ -87,4 +116,87 @@ pub proof fn share_moves(trial: Trial, shares: [Int], at: Int, share: Int, node:
     each => trial.held(moved, node, each),
     each => trial.held(shares, node, each),
   )
+}
+
+pub proof fn gain_is_excess_less_leaks(trial: Trial, shares: [Int], set: NodeSet) {
+  require set.flags.size == trial.own_weights.size
+
+  spec nodes = range_list(0, set.flags.size)
+  spec ids = range_list(0, trial.edges.size)
+  claim trial.gain(set)
+    == nodes.sum(node => set.pick(node, trial.excess(shares, node)))
+      - ids.sum(at => trial.leak(shares, set, at))
+
+  Fraction { numerator, denominator } = trial.candidate
+  set_holds(trial, shares, set)
+  sum_scaled(
+    nodes,
+    denominator,
+    node => set.pick(node, item(trial.own_weights, node)),
+    node => set.pick(node, item(trial.own_weights, node) * denominator),
+  )
+  sum_scaled(nodes, numerator, node => Int(set.has(node)), node => set.pick(node, numerator))
+}
+
+proof fn set_holds(trial: Trial, shares: [Int], set: NodeSet) {
+  spec nodes = range_list(0, set.flags.size)
+  spec ids = range_list(0, trial.edges.size)
+  claim nodes.sum(node => set.pick(node, ids.sum(at => trial.held(shares, node, at))))
+    == ids.sum(at => trial.weight_inside(set, at)) * trial.candidate.denominator
+      + ids.sum(at => trial.leak(shares, set, at))
+
+  edges = trial.edges
+  sum_by_node(set, edges.size, at => edge_at(edges, at).a, at => item(shares, at))
+  sum_by_node(set, edges.size, at => edge_at(edges, at).b, at => trial.whole(at) - item(shares, at))
+  prove every node in nodes {
+    ids.sum(at => trial.held(shares, node, at))
+      == ids.sum(at => if edge_at(edges, at).a == node { item(shares, at) } else { 0 })
+        + ids.sum(at => if edge_at(edges, at).b == node {
+          trial.whole(at) - item(shares, at)
+        } else {
+          0
+        })
+  }
+
+  prove nodes.sum(node => set.pick(node, ids.sum(at => trial.held(shares, node, at))))
+    == ids.sum(at => set.pick(edge_at(edges, at).a, item(shares, at)))
+      + ids.sum(at => set.pick(edge_at(edges, at).b, trial.whole(at) - item(shares, at)))
+  sum_scaled(
+    ids,
+    trial.candidate.denominator,
+    at => trial.weight_inside(set, at),
+    at => set.pick(edge_at(edges, at).a, set.pick(edge_at(edges, at).b, trial.whole(at))),
+  )
+}
+
+// The dense side is the largest of the sets that gain the most.
+pub proof fn cut_is_best(trial: Trial, shares: [Int], dense: NodeSet, set: NodeSet) {
+  require trial.is_cut(shares, dense), set.flags.size == dense.flags.size
+  claim trial.gain(set) <= trial.gain(dense)
+  claim trial.gain(set) < trial.gain(dense) or set.is_within(dense)
+
+  nodes = range_list(0, set.flags.size)
+  ids = range_list(0, trial.edges.size)
+  gain_is_excess_less_leaks(trial, shares, set)
+  gain_is_excess_less_leaks(trial, shares, dense)
+  sum_le(
+    nodes,
+    node => set.pick(node, trial.excess(shares, node)),
+    node => dense.pick(node, trial.excess(shares, node)),
+  )
+  prove ids.sum(at => trial.leak(shares, dense, at)) == 0
+  prove every at in ids { trial.leak(shares, set, at) >= 0 }
+  prove ids.sum(at => trial.leak(shares, set, at)) >= 0
+  if trial.gain(set) == trial.gain(dense) {
+    prove every at in 0..trial.edges.size { trial.leak(shares, set, at) == 0 } by {
+      terms_tie(ids.size, _ => 0, each => trial.leak(shares, set, each))
+    }
+
+    terms_tie(
+      nodes.size,
+      node => set.pick(node, trial.excess(shares, node)),
+      node => dense.pick(node, trial.excess(shares, node)),
+    )
+    prove trial.is_stuck(shares, set)
+  }
 }

@@ -28,6 +28,9 @@ spec fn Network.bounds_labelings(self, labels: [Int]) -> Bool {
   }
 }
 
+// No distance is just short of the cut-off label, if that's in use.
+spec fn Network.has_gap(self) -> Bool { not (@labels.has(@cut_off) and @labels.has(@cut_off - 1)) }
+
 spec fn Network.is_relabeled(self, before: Network) -> Bool {
   self == Network { ..before, labels: @labels } and @labels.size == before.labels.size
 }
@@ -72,4 +75,76 @@ proof fn neighbor_is_reached(network: Network, labels: [Int], reached: [Int], do
 
 spec fn Network.is_active(self, node: Int) -> Bool {
   0 <= node < @cut_off and @excess[node] > 0 and @labels[node] < @cut_off
+}
+
+proof fn flow_is_cut(network: Network) {
+  require network.is_flowing(), network.has_gap(), network.bounds_labelings(network.labels)
+  require every node in 0..network.cut_off { not network.is_active(node) }
+
+  spec dense = NodeSet { flags: network.labels.map(label => label == network.cut_off) }
+  claim network.trial.is_cut(network.shares(), dense)
+  claim every at in network.arcs_from_a { 0 <= at < network.arcs.size }
+
+  trial = network.trial
+  shares = network.shares()
+  shares_fit(network)
+  unfold is_excess(trial, shares, network.excess)
+  unfold arcs_match(trial, network.arcs, network.arcs_from_a, network.edge_ids)
+  prove every node in 0..network.cut_off { trial.excess(shares, node) == network.excess[node] }
+  prove every id in 0..trial.edges.size { trial.leak(shares, dense, id) == 0 } by {
+    nothing_leaks(network, dense, id)
+  }
+
+  prove every set: NodeSet {
+    if trial.is_stuck(shares, set) { set.is_within(dense) }
+  } by {
+    stuck_is_cut_off(network, set)
+  }
+}
+
+proof fn nothing_leaks(network: Network, dense: NodeSet, id: Int) {
+  require network.is_flowing(), network.has_gap(), 0 <= id < network.trial.edges.size
+  require every node, label in network.labels { dense.has(node) == (label == network.cut_off) }
+  claim network.trial.leak(network.shares(), dense, id) == 0
+
+  from_a = network.arcs_from_a[id]
+  prove is_pair(network.trial, network.arcs, network.edge_ids, id, from_a)
+  arc_is_paired(network, from_a)
+  Edge { a, b, .. } = network.trial.edges[id]
+  share = network.arcs[from_a].share
+  prove item(network.shares(), id) == share
+  prove 0 <= a < network.cut_off and 0 <= b < network.cut_off
+  prove share == 0 or network.labels[a] <= network.labels[b] + 1 by {
+    arc_is_level(network, a, from_a)
+  }
+
+  prove share == network.trial.whole(id) or network.labels[b] <= network.labels[a] + 1 by {
+    arc_is_level(network, b, network.arcs[from_a].opposite)
+  }
+}
+
+// It would be a labeling to cut off just this set, and the exact labels are at least as high.
+proof fn stuck_is_cut_off(network: Network, set: NodeSet) {
+  require network.is_sound(), network.bounds_labelings(network.labels)
+  require network.trial.is_stuck(network.shares(), set)
+  claim every node, label in network.labels { not set.has(node) or label >= network.cut_off }
+
+  other = range_list(0, network.cut_off).map(node => set.pick(node, network.cut_off))
+  unfold is_excess(network.trial, network.shares(), network.excess)
+  prove every at, arc in network.arcs {
+    network.arcs[arc.opposite].share <= 0 or not set.has(arc.target) or set.has(network.source(at))
+  } by {
+    arc_is_paired(network, at)
+    prove network.trial.leak(network.shares(), set, network.edge_ids[at]) == 0
+  }
+
+  prove every node in 0..network.cut_off { network.is_level_at(other, node) } by {
+    prove every at in network.first_arc[node]..network.first_arc[node + 1] {
+      network.source(at) == node
+    } by {
+      arc_is_paired(network, at)
+    }
+  }
+
+  prove network.is_labeling(other)
 }

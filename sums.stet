@@ -1,0 +1,62 @@
+// Sets of nodes, and sums over positions. Only proofs use these.
+
+import ./input { Edge }
+
+// These two have a value at any position, so that the sums which use them do.
+pub spec fn item(numbers: [Int], at: Int) -> Int {
+  if 0 <= at < numbers.size { numbers[at] } else { 0 }
+}
+
+pub spec fn edge_at(edges: [Edge], at: Int) -> Edge {
+  if 0 <= at < edges.size { edges[at] } else { Edge { a: -1, b: -1, weight: 0 } }
+}
+
+pub spec data NodeSet { flags: List<Bool> }
+
+pub spec fn NodeSet.has(self, node: Int) -> Bool { 0 <= node < @flags.size and @flags[node] }
+
+pub spec fn NodeSet.is_within(self, other: NodeSet) -> Bool {
+  @flags.size == other.flags.size
+    and every node in 0..@flags.size { other.has(node) or not @has(node) }
+}
+
+pub spec fn NodeSet.count(self) -> Int { range_list(0, @flags.size).sum(node => Int(@has(node))) }
+
+// The amount if the node is in the set, and otherwise 0.
+pub spec fn NodeSet.pick(self, node: Int, amount: Int) -> Int {
+  if @has(node) { amount } else { 0 }
+}
+
+// If each of `count` amounts goes to one node, a set's nodes get those that go to the set.
+pub proof fn sum_by_node(set: NodeSet, count: Int, owner: fn(Int) -> Int, amount: fn(Int) -> Int) {
+  spec ids = range_list(0, count)
+  claim range_list(0, set.flags.size)
+      .sum(node => set.pick(node, ids.sum(id => if owner(id) == node { amount(id) } else { 0 })))
+    == ids.sum(id => set.pick(owner(id), amount(id)))
+
+  if count > 0 {
+    sum_by_node(set, count - 1, owner, amount)
+    last = count - 1
+    one_term(
+      set.flags.size,
+      owner(last),
+      node => set.pick(node, if owner(last) == node { amount(last) } else { 0 }),
+    )
+  }
+}
+
+proof fn one_term(count: Int, only: Int, term: fn(Int) -> Int) {
+  require every at in 0..count { at == only or term(at) == 0 }
+  claim range_list(0, count).sum(term) == if 0 <= only < count { term(only) } else { 0 }
+
+  if count > 0 { one_term(count - 1, only, term) }
+}
+
+pub proof fn terms_tie(count: Int, lower: fn(Int) -> Int, higher: fn(Int) -> Int) {
+  require every at in 0..count { lower(at) <= higher(at) }
+  claim range_list(0, count).sum(lower) <= range_list(0, count).sum(higher)
+  claim range_list(0, count).sum(lower) < range_list(0, count).sum(higher)
+    or every at in 0..count { lower(at) == higher(at) }
+
+  if count > 0 { terms_tie(count - 1, lower, higher) }
+}
