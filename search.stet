@@ -4,11 +4,18 @@
 // candidate, and the cut separates the layers that are at least that dense from those that aren't.
 // If nothing comes off, the piece is one layer. Otherwise each side is a smaller piece.
 
+part proofs/pieces
+
 import ./cut { minimum_cut }
 import ./evidence { Evidence }
 import ./fraction { Fraction }
-import ./input { Edge }
+import ./input { Edge, is_graph, is_valid }
 import ./layer { Layer }
+import ./sums {
+  NodeSet, edge_at, filter_is_listing, filter_narrows, is_listing, item, sum_by_node,
+  sum_by_position,
+}
+import ./trial { Trial }
 
 pub type Goal = first_layer | all_layers
 
@@ -19,6 +26,8 @@ pub fn search(
   forced: [Int],
   goal: Goal,
 ) -> (List<Layer>, Evidence) {
+  proved require is_valid(node_count, edges, forced)
+
   var is_forced = List.filled(node_count, false)
   for node in forced { is_forced[node] = true }
 
@@ -73,12 +82,38 @@ type Piece {
   // no cut can remove them.
   forced: List<Int> = [],
   forced_weight: Int = 0,
+  span: ProofOnly<Span>,
 }
 
 fn whole_graph(node_count: Size, edges: [Edge]) -> Piece {
-  var piece = Piece {}
-  for node in 0..node_count { _ = piece.add_node(node, 0) }
+  spec span = Span {
+    edges,
+    before: NodeSet.filled(node_count, false),
+    through: NodeSet.filled(node_count, true),
+  }
+
+  proved require is_valid(node_count, edges, [])
+  claim result.is_sound() and result.span == span and result.is_whole(node_count)
+  claim never panics
+
+  var piece = Piece { span: proof_only(span) }
+  for node in 0..node_count {
+    invariant piece.nodes == range_list(0, node) and piece.own_weights.size == node
+    invariant every weight in piece.own_weights { weight == 0 }
+
+    _ = piece.add_node(node, 0)
+  }
+
   for id, edge in edges {
+    invariant piece.edges_match()
+      and piece.edge_ids == range_list(0, id).filter(each => span.is_inner(each))
+    invariant every node, weight in piece.own_weights {
+      weight == range_list(0, id).sum(each => span.owned(node, each))
+    }
+
+    invariant every weight in piece.own_weights { weight <= edges[..id].sum(each => each.weight) }
+
+    prove edges[..id + 1].sum(each => each.weight) <= Int.max_value()
     if edge.a == edge.b {
       piece.own_weights[edge.a] += edge.weight
     } else {
@@ -90,7 +125,19 @@ fn whole_graph(node_count: Size, edges: [Edge]) -> Piece {
 }
 
 fn Piece.with_forced(self, is_forced: [Bool]) -> Piece {
+  spec forced = NodeSet { flags: is_forced }
+  proved require @is_sound(), @is_whole(is_forced.size)
+  claim result.is_sound() and result.span == Span { ..@span, before: forced }
+  claim result.cut_at is none and result.counts_forced()
+  claim result.forced.size + result.nodes.size == is_forced.size
+  claim never panics
+
+  proof boundary_divides(self, is_forced)
+  prove @boundary(is_forced).flags == is_forced
   (fixed, free) = @split(is_forced)
+  prove weight_inside(@span.edges, @span.before) == 0
+  proof { unfold fixed.is_sound() }
+  prove fixed.nodes == range_list(0, is_forced.size).filter(node => forced.has(node))
   Piece { ..free, forced: fixed.nodes, forced_weight: fixed.weight() }
 }
 
@@ -107,21 +154,77 @@ fn Piece.add_edge(edit self, id: Int, edge: Edge) {
 }
 
 fn Piece.weight(self) -> Int {
+  spec taken = weight_inside(@span.edges, @span.before)
+  proved require @is_sound(), @forced_weight == 0 or @forced_weight == taken
+  claim result >= 0 and result == @forced_weight + weight_inside(@span.edges, @span.through) - taken
+  claim never panics
+
+  proof piece_is_light(self)
   @forced_weight + @own_weights.sum() + @edges.sum(edge => edge.weight)
 }
 
 // Returns the dense side and the sparse one. An edge between them counts for its sparse end, since
 // the dense end will have been taken by then.
 fn Piece.split(self, is_dense: [Bool]) -> (Piece, Piece) {
-  var dense = Piece { forced: @forced, forced_weight: @forced_weight }
-  var sparse = Piece {}, positions = List<Int>()
+  spec upper = Span { ..@span, through: @boundary(is_dense) }
+  spec lower = Span { ..@span, before: @boundary(is_dense) }
+  proved require @is_sound(), is_dense.size == @nodes.size
+  claim result.0.is_sound()
+    and result.0.span == upper
+    and result.1.is_sound()
+    and result.1.span == lower
+  claim result.0.nodes.size + result.1.nodes.size == @nodes.size
+  claim result.0.forced == @forced
+    and result.0.forced_weight == @forced_weight
+    and result.0.cut_at == @cut_at
+  claim result.1.forced.is_empty() and result.1.forced_weight == 0 and result.1.cut_at is none
+  claim never panics
+
+  proof {
+    piece_lists_its_span(self)
+    boundary_divides(self, is_dense)
+    side_is_part(self, upper)
+    side_is_part(self, lower)
+  }
+
+  var dense = Piece {
+    cut_at: @cut_at,
+    forced: @forced,
+    forced_weight: @forced_weight,
+    span: proof_only(upper),
+  }
+
+  var sparse = Piece { span: proof_only(lower) }, positions = List<Int>()
   for at, node in @nodes {
+    invariant dense.has_nodes_of(self, at) and sparse.has_nodes_of(self, at)
+    invariant positions.size == at and dense.nodes.size + sparse.nodes.size == at
+    invariant every each, position in positions {
+      (if is_dense[each] { dense.nodes.get(position) } else { sparse.nodes.get(position) })
+        == @nodes[each]
+    }
+
     edit side = if is_dense[at] { dense } else { sparse }
     positions.push(side.add_node(node, @own_weights[at]))
   }
 
+  proof filter_is_listing(lower.node_count(), node => lower.has(node))
   for at, edge in @edges {
+    invariant dense.has_edges_of(self, at) and sparse.has_edges_of(self, at)
+
+    prove 0 <= edge.a < @nodes.size and 0 <= edge.b < @nodes.size
     moved = Edge { ..edge, a: positions[edge.a], b: positions[edge.b] }
+    proof {
+      own_weight_fits(self, lower, @nodes[edge.a], at + 1)
+      own_weight_fits(self, lower, @nodes[edge.b], at + 1)
+    }
+
+    prove is_dense[edge.a]
+      or not is_dense[edge.b]
+      or sparse.own_weights[moved.a] + edge.weight == @brought(lower, @nodes[edge.a], at + 1)
+    prove is_dense[edge.b]
+      or not is_dense[edge.a]
+      or sparse.own_weights[moved.b] + edge.weight == @brought(lower, @nodes[edge.b], at + 1)
+    prove edge.weight >= 0
     match (is_dense[edge.a], is_dense[edge.b]) {
       (true, true) => dense.add_edge(@edge_ids[at], moved)
       (false, false) => sparse.add_edge(@edge_ids[at], moved)

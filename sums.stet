@@ -1,6 +1,7 @@
 // Sets of nodes, and sums over positions. Only proofs use these.
 
 import ./input { Edge }
+import ./layer { is_ascending }
 
 // These two have a value at any position, so that the sums which use them do.
 pub spec fn item(numbers: [Int], at: Int) -> Int {
@@ -12,6 +13,10 @@ pub spec fn edge_at(edges: [Edge], at: Int) -> Edge {
 }
 
 pub spec data NodeSet { flags: List<Bool> }
+
+pub spec fn NodeSet.filled(node_count: Int, flag: Bool) -> NodeSet {
+  NodeSet { flags: range_list(0, node_count).map(_ => flag) }
+}
 
 pub spec fn NodeSet.has(self, node: Int) -> Bool { 0 <= node < @flags.size and @flags[node] }
 
@@ -25,6 +30,49 @@ pub spec fn NodeSet.count(self) -> Int { range_list(0, @flags.size).sum(node => 
 // The amount if the node is in the set, and otherwise 0.
 pub spec fn NodeSet.pick(self, node: Int, amount: Int) -> Int {
   if @has(node) { amount } else { 0 }
+}
+
+pub spec fn NodeSet.weight_of(self, edge: Edge) -> Int {
+  if @has(edge.a) and @has(edge.b) { edge.weight } else { 0 }
+}
+
+// Whether these are the numbers in 0..count that pass a test, in order.
+pub spec fn is_listing(numbers: [Int], count: Int, keep: fn(Int) -> Bool) -> Bool {
+  is_ascending(numbers)
+    and (every number in numbers { 0 <= number < count and keep(number) })
+    and every number in 0..count { not keep(number) or numbers.has(number) }
+}
+
+pub proof fn filter_is_listing(count: Int, keep: fn(Int) -> Bool) {
+  claim is_listing(range_list(0, count).filter(keep), count, keep)
+
+  if count > 0 { filter_is_listing(count - 1, keep) }
+}
+
+pub proof fn filter_narrows(count: Int, wide: fn(Int) -> Bool, narrow: fn(Int) -> Bool) {
+  require every number in 0..count { wide(number) or not narrow(number) }
+  claim range_list(0, count).filter(wide).filter(narrow) == range_list(0, count).filter(narrow)
+
+  if count > 0 { filter_narrows(count - 1, wide, narrow) }
+}
+
+// A sum over a listing's positions is one over the numbers that it keeps.
+pub proof fn sum_by_position(
+  kept: [Int],
+  count: Int,
+  keep: fn(Int) -> Bool,
+  by_position: fn(Int) -> Int,
+  by_number: fn(Int) -> Int,
+) {
+  require kept == range_list(0, count).filter(keep)
+  require every at, number in kept { by_position(at) == by_number(number) }
+  decreases count
+  claim range_list(0, kept.size).sum(by_position)
+    == range_list(0, count).sum(number => if keep(number) { by_number(number) } else { 0 })
+
+  if count > 0 {
+    sum_by_position(range_list(0, count - 1).filter(keep), count - 1, keep, by_position, by_number)
+  }
 }
 
 // If each of `count` amounts goes to one node, a set's nodes get those that go to the set.

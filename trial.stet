@@ -61,14 +61,9 @@ pub spec fn Trial.is_cut(self, shares: [Int], dense: NodeSet) -> Bool {
     and every set: NodeSet { not @is_stuck(shares, set) or set.is_within(dense) }
 }
 
-pub spec fn Trial.weight_inside(self, set: NodeSet, at: Int) -> Int {
-  edge = edge_at(@edges, at)
-  if set.has(edge.a) and set.has(edge.b) { edge.weight } else { 0 }
-}
-
 pub spec fn Trial.weight(self, set: NodeSet) -> Int {
   range_list(0, @own_weights.size).sum(node => set.pick(node, item(@own_weights, node)))
-    + range_list(0, @edges.size).sum(at => @weight_inside(set, at))
+    + range_list(0, @edges.size).sum(at => set.weight_of(edge_at(@edges, at)))
 }
 
 // How far a set's weight is above what the candidate would give it, scaled as shares are.
@@ -142,7 +137,7 @@ proof fn set_holds(trial: Trial, shares: [Int], set: NodeSet) {
   spec nodes = range_list(0, set.flags.size)
   spec ids = range_list(0, trial.edges.size)
   claim nodes.sum(node => set.pick(node, ids.sum(at => trial.held(shares, node, at))))
-    == ids.sum(at => trial.weight_inside(set, at)) * trial.candidate.denominator
+    == ids.sum(at => set.weight_of(edge_at(trial.edges, at))) * trial.candidate.denominator
       + ids.sum(at => trial.leak(shares, set, at))
 
   edges = trial.edges
@@ -164,7 +159,7 @@ proof fn set_holds(trial: Trial, shares: [Int], set: NodeSet) {
   sum_scaled(
     ids,
     trial.candidate.denominator,
-    at => trial.weight_inside(set, at),
+    at => set.weight_of(edge_at(trial.edges, at)),
     at => set.pick(edge_at(edges, at).a, set.pick(edge_at(edges, at).b, trial.whole(at))),
   )
 }

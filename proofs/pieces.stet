@@ -1,0 +1,276 @@
+// How a piece stands for a part of the caller's graph.
+
+part of search
+
+// The nodes that are in `through` and not in `before`, when those in `before` have been taken.
+spec data Span { edges: List<Edge>, before: NodeSet, through: NodeSet }
+
+spec fn Span.node_count(self) -> Int { @through.flags.size }
+
+spec fn Span.is_valid(self) -> Bool {
+  is_valid(@node_count(), @edges, []) and @before.is_within(@through)
+}
+
+spec fn Span.has(self, node: Int) -> Bool { @through.has(node) and not @before.has(node) }
+
+spec fn Span.allows(self, set: NodeSet) -> Bool {
+  @before.is_within(set) and set.is_within(@through)
+}
+
+spec fn Span.is_inner(self, id: Int) -> Bool {
+  Edge { a, b, .. } = edge_at(@edges, id)
+  a != b and @has(a) and @has(b)
+}
+
+// The node that brings this edge by itself, or -1 if none does.
+spec fn Span.owner(self, id: Int) -> Int {
+  Edge { a, b, .. } = edge_at(@edges, id)
+  if @has(a) and (a == b or @before.has(b)) { return a }
+  if @has(b) and @before.has(a) { b } else { -1 }
+}
+
+spec fn Span.owned(self, node: Int, id: Int) -> Int {
+  if @owner(id) == node { edge_at(@edges, id).weight } else { 0 }
+}
+
+spec fn Span.own_weight(self, node: Int) -> Int {
+  range_list(0, @edges.size).sum(id => @owned(node, id))
+}
+
+spec fn weight_inside(edges: [Edge], set: NodeSet) -> Int {
+  range_list(0, edges.size).sum(id => set.weight_of(edge_at(edges, id)))
+}
+
+// Whether each of a piece's edges is the caller's, renumbered.
+spec fn Piece.edges_match(self) -> Bool {
+  @edges.size == @edge_ids.size and every at, edge in @edges {
+    original = edge_at(@span.edges, @edge_ids[at])
+    0 <= edge.a < @nodes.size
+      and 0 <= edge.b < @nodes.size
+      and @nodes[edge.a] == original.a
+      and @nodes[edge.b] == original.b
+      and edge.weight == original.weight
+  }
+}
+
+spec fn Piece.has_weights_of(self, span: Span) -> Bool {
+  @own_weights.size == @nodes.size
+    and every at, weight in @own_weights { weight == span.own_weight(@nodes[at]) }
+}
+
+spec fn Piece.is_sound(self) -> Bool {
+  opaque
+  @span.is_valid()
+    and @nodes == range_list(0, @span.node_count()).filter(node => @span.has(node))
+    and @edge_ids == range_list(0, @span.edges.size).filter(id => @span.is_inner(id))
+    and @has_weights_of(@span)
+    and @edges_match()
+}
+
+proof fn piece_lists_its_span(piece: Piece) {
+  require piece.is_sound()
+  claim piece.span.is_valid() and piece.has_weights_of(piece.span) and piece.edges_match()
+  claim is_listing(piece.nodes, piece.span.node_count(), node => piece.span.has(node))
+  claim is_listing(piece.edge_ids, piece.span.edges.size, id => piece.span.is_inner(id))
+
+  filter_is_listing(piece.span.node_count(), node => piece.span.has(node))
+  filter_is_listing(piece.span.edges.size, id => piece.span.is_inner(id))
+}
+
+// All that will have been taken once the dense side has.
+spec fn Piece.boundary(self, is_dense: [Bool]) -> NodeSet {
+  opaque
+  NodeSet {
+    flags: range_list(0, @span.node_count()).map(
+      node => @span.before.has(node)
+        or any at, each in @nodes { each == node and NodeSet { flags: is_dense }.has(at) }
+    ),
+  }
+}
+
+proof fn boundary_divides(piece: Piece, is_dense: [Bool]) {
+  require piece.is_sound(), is_dense.size == piece.nodes.size
+  claim piece.span.allows(piece.boundary(is_dense))
+  claim every at, node in piece.nodes { piece.boundary(is_dense).has(node) == is_dense[at] }
+
+  piece_lists_its_span(piece)
+  unfold piece.boundary(is_dense)
+}
+
+// A narrower span has some of the piece's nodes and edges.
+proof fn side_is_part(piece: Piece, side: Span) {
+  require piece.is_sound(), side.edges == piece.span.edges
+  require piece.span.allows(side.before), piece.span.allows(side.through)
+  claim piece.nodes.filter(node => side.has(node))
+    == range_list(0, side.node_count()).filter(node => side.has(node))
+  claim piece.edge_ids.filter(id => side.is_inner(id))
+    == range_list(0, side.edges.size).filter(id => side.is_inner(id))
+  claim every node in 0..side.node_count() {
+    if side.has(node) {
+      side.own_weight(node)
+        == piece.span.own_weight(node) + piece.edge_ids.sum(id => side.owned(node, id))
+    }
+  }
+
+  span = piece.span
+  filter_narrows(span.node_count(), node => span.has(node), node => side.has(node))
+  filter_narrows(span.edges.size, id => span.is_inner(id), id => side.is_inner(id))
+  prove every node in 0..side.node_count() {
+    if side.has(node) {
+      side.own_weight(node)
+        == span.own_weight(node) + piece.edge_ids.sum(id => side.owned(node, id))
+    }
+  } by {
+    filter_sum(range_list(0, span.edges.size), id => span.is_inner(id), id => side.owned(node, id))
+  }
+}
+
+// Whether a side has its part of the first `end` nodes of the piece that's being split.
+spec fn Piece.has_nodes_of(self, whole: Piece, end: Int) -> Bool {
+  @nodes == whole.nodes[..end].filter(node => @span.has(node)) and @has_weights_of(whole.span)
+}
+
+// The same for the edges.
+spec fn Piece.has_edges_of(self, whole: Piece, end: Int) -> Bool {
+  @edge_ids == whole.edge_ids[..end].filter(id => @span.is_inner(id))
+    and @edges_match()
+    and @own_weights.size == @nodes.size
+    and every at, weight in @own_weights { weight == whole.brought(@span, @nodes[at], end) }
+}
+
+// What a node brings to its side, once the first `end` edges have been divided.
+spec fn Piece.brought(self, side: Span, node: Int, end: Int) -> Int {
+  @span.own_weight(node) + @edge_ids[..end].sum(id => side.owned(node, id))
+}
+
+proof fn parts_are_light(node_count: Int, edges: [Edge], part: fn(Int) -> Int) {
+  require is_valid(node_count, edges, []), every id, edge in edges { part(id) <= edge.weight }
+  claim range_list(0, edges.size).sum(part) <= Int.max_value()
+
+  prove every end in 0..=edges.size {
+    range_list(0, end).sum(part) <= edges[..end].sum(edge => edge.weight)
+  }
+}
+
+proof fn own_weight_fits(piece: Piece, side: Span, node: Int, end: Int) {
+  require piece.is_sound(), side.edges == piece.span.edges, 0 <= end <= piece.edge_ids.size
+  require piece.span.allows(side.before), piece.span.allows(side.through)
+  claim not side.has(node) or piece.brought(side, node, end) <= Int.max_value()
+
+  side_is_part(piece, side)
+  prove piece.span.is_valid()
+  prove every id in piece.edge_ids { side.owned(node, id) >= 0 }
+  prove piece.edge_ids[..end].sum(id => side.owned(node, id))
+    <= piece.edge_ids.sum(id => side.owned(node, id))
+  parts_are_light(piece.span.node_count(), side.edges, id => side.owned(node, id))
+}
+
+spec fn Piece.trial(self, candidate: Fraction) -> Trial {
+  Trial { own_weights: @own_weights, edges: @edges, candidate }
+}
+
+// Whether `positions` says where the nodes of `set` are in the piece.
+spec fn Piece.locates(self, set: NodeSet, positions: NodeSet) -> Bool {
+  @span.allows(set)
+    and positions.flags.size == @nodes.size
+    and every at, node in @nodes { positions.has(at) == set.has(node) }
+}
+
+// A set's weight in a piece is what it adds in the caller's graph.
+proof fn weight_is_added(piece: Piece, candidate: Fraction, set: NodeSet, positions: NodeSet) {
+  require piece.is_sound(), piece.locates(set, positions)
+
+  spec span = piece.span
+  claim piece.trial(candidate).weight(positions)
+    == weight_inside(span.edges, set) - weight_inside(span.edges, span.before)
+  claim positions.count() == set.count() - span.before.count()
+
+  piece_lists_its_span(piece)
+  nodes = range_list(0, span.node_count())
+  ids = range_list(0, span.edges.size)
+  prove positions.count() == set.count() - span.before.count() by {
+    sum_by_position(
+      piece.nodes,
+      span.node_count(),
+      node => span.has(node),
+      at => Int(positions.has(at)),
+      node => Int(set.has(node)),
+    )
+  }
+
+  prove range_list(0, piece.nodes.size).sum(at => positions.pick(at, item(piece.own_weights, at)))
+      == ids.sum(id => set.pick(span.owner(id), edge_at(span.edges, id).weight)) by {
+    sum_by_position(
+      piece.nodes,
+      span.node_count(),
+      node => span.has(node),
+      at => positions.pick(at, item(piece.own_weights, at)),
+      node => set.pick(node, span.own_weight(node)),
+    )
+    prove every node in nodes { span.has(node) or span.own_weight(node) == 0 }
+    sum_by_node(set, span.edges.size, id => span.owner(id), id => edge_at(span.edges, id).weight)
+  }
+
+  sum_by_position(
+    piece.edge_ids,
+    span.edges.size,
+    id => span.is_inner(id),
+    at => positions.weight_of(edge_at(piece.edges, at)),
+    id => set.weight_of(edge_at(span.edges, id)),
+  )
+  edges_are_owned_or_inner(span, set)
+}
+
+proof fn edges_are_owned_or_inner(span: Span, set: NodeSet) {
+  require span.allows(set)
+
+  spec ids = range_list(0, span.edges.size)
+  claim weight_inside(span.edges, set)
+    == weight_inside(span.edges, span.before)
+      + ids.sum(id => set.pick(span.owner(id), edge_at(span.edges, id).weight))
+      + ids.sum(id => if span.is_inner(id) { set.weight_of(edge_at(span.edges, id)) } else { 0 })
+}
+
+spec fn Piece.is_whole(self, node_count: Int) -> Bool {
+  @nodes == range_list(0, node_count)
+    and @span.before == NodeSet.filled(node_count, false)
+    and @span.node_count() == node_count
+    and @forced_weight == 0
+}
+
+// Whether the first piece counts all that's before it as forced, and another counts nothing.
+spec fn Piece.counts_forced(self) -> Bool {
+  if @cut_at is not none { return @forced.size == 0 and @forced_weight == 0 }
+  @forced == range_list(0, @span.node_count()).filter(node => @span.before.has(node))
+    and @forced_weight == weight_inside(@span.edges, @span.before)
+}
+
+proof fn weight_is_in_range(node_count: Int, edges: [Edge], set: NodeSet) {
+  require is_valid(node_count, edges, [])
+  claim 0 <= weight_inside(edges, set) <= Int.max_value()
+
+  parts_are_light(node_count, edges, id => set.weight_of(edge_at(edges, id)))
+}
+
+proof fn piece_is_light(piece: Piece) {
+  require piece.is_sound()
+
+  spec span = piece.span
+  claim is_graph(piece.own_weights.size, piece.edges)
+    and every weight in piece.own_weights { weight >= 0 }
+  claim piece.own_weights.sum() + piece.edges.sum(edge => edge.weight)
+    == weight_inside(span.edges, span.through) - weight_inside(span.edges, span.before)
+  claim weight_inside(span.edges, span.before) >= 0
+    and weight_inside(span.edges, span.through) <= Int.max_value()
+
+  piece_lists_its_span(piece)
+  all = NodeSet.filled(piece.nodes.size, true)
+  weight_is_added(piece, Fraction { numerator: 0, denominator: 1 }, span.through, all)
+  weight_is_in_range(span.node_count(), span.edges, span.before)
+  weight_is_in_range(span.node_count(), span.edges, span.through)
+  prove every node in piece.nodes { span.own_weight(node) >= 0 }
+  prove range_list(0, piece.own_weights.size).sum(at => all.pick(at, item(piece.own_weights, at)))
+    == piece.own_weights.sum()
+  prove range_list(0, piece.edges.size).sum(at => all.weight_of(edge_at(piece.edges, at)))
+    == piece.edges.sum(edge => edge.weight)
+}
