@@ -4,7 +4,7 @@
 // candidate, and the cut separates the layers that are at least that dense from those that aren't.
 // If nothing comes off, the piece is one layer. Otherwise each side is a smaller piece.
 
-part proofs/pieces
+part proofs/levels, proofs/pieces
 
 import ./cut { minimum_cut }
 import ./evidence { Evidence }
@@ -15,7 +15,7 @@ import ./sums {
   NodeSet, edge_at, filter_is_listing, filter_narrows, is_listing, item, sum_by_node,
   sum_by_position,
 }
-import ./trial { Trial }
+import ./trial { Trial, cut_is_best }
 
 pub type Goal = first_layer | all_layers
 
@@ -169,15 +169,7 @@ fn Piece.split(self, is_dense: [Bool]) -> (Piece, Piece) {
   spec upper = Span { ..@span, through: @boundary(is_dense) }
   spec lower = Span { ..@span, before: @boundary(is_dense) }
   proved require @is_sound(), is_dense.size == @nodes.size
-  claim result.0.is_sound()
-    and result.0.span == upper
-    and result.1.is_sound()
-    and result.1.span == lower
-  claim result.0.nodes.size + result.1.nodes.size == @nodes.size
-  claim result.0.forced == @forced
-    and result.0.forced_weight == @forced_weight
-    and result.0.cut_at == @cut_at
-  claim result.1.forced.is_empty() and result.1.forced_weight == 0 and result.1.cut_at is none
+  claim @has_sides(is_dense, none, result.0, result.1)
   claim never panics
 
   proof {
