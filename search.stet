@@ -4,7 +4,7 @@
 // candidate, and the cut separates the layers that are at least that dense from those that aren't.
 // If nothing comes off, the piece is one layer. Otherwise each side is a smaller piece.
 
-part proofs/levels, proofs/pieces
+part proofs/levels, proofs/loads, proofs/pieces
 
 import ./cut { minimum_cut }
 import ./evidence { Evidence }
@@ -15,7 +15,7 @@ import ./sums {
   NodeSet, edge_at, filter_is_listing, filter_narrows, is_listing, item, sum_by_node,
   sum_by_position,
 }
-import ./trial { Trial, cut_is_best }
+import ./trial { Trial, cut_is_best, no_gain_leaves_no_excess }
 
 pub type Goal = first_layer | all_layers
 

@@ -195,3 +195,12 @@ pub proof fn cut_is_best(trial: Trial, shares: [Int], dense: NodeSet, set: NodeS
     prove trial.is_stuck(shares, set)
   }
 }
+
+pub proof fn no_gain_leaves_no_excess(trial: Trial, shares: [Int], set: NodeSet) {
+  require trial.is_stuck(shares, set), trial.gain(set) == 0
+  claim every node in 0..set.flags.size { set.pick(node, trial.excess(shares, node)) == 0 }
+
+  gain_is_excess_less_leaks(trial, shares, set)
+  prove range_list(0, trial.edges.size).sum(at => trial.leak(shares, set, at)) == 0
+  terms_tie(set.flags.size, _ => 0, node => set.pick(node, trial.excess(shares, node)))
+}
