@@ -33,8 +33,21 @@ pub fn Evidence.new(node_count: Size, edge_count: Size) -> Evidence {
 }
 
 pub fn Evidence.add_tier(edit self, nodes: [Int], level: Fraction) {
+  proved require every node in nodes { 0 <= node < @tiers.size }
+  claim @has_added(old self, nodes, level)
+  claim never panics
+
   for node in nodes { @tiers[node] = @levels.size }
   @levels.push(level)
+}
+
+pub spec fn Evidence.has_added(self, before: Evidence, nodes: [Int], level: Fraction) -> Bool {
+  @levels == before.levels + [level]
+    and @shares == before.shares
+    and @tiers.size == before.tiers.size
+    and every node, tier in @tiers {
+      tier == if nodes.has(node) { before.levels.size } else { before.tiers[node] }
+    }
 }
 
 // Whether this shows that the graph's layers begin with these. The input has to be valid.

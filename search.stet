@@ -4,7 +4,7 @@
 // candidate, and the cut separates the layers that are at least that dense from those that aren't.
 // If nothing comes off, the piece is one layer. Otherwise each side is a smaller piece.
 
-part proofs/levels, proofs/loads, proofs/pieces
+part proofs/levels, proofs/loads, proofs/pieces, proofs/tiers
 
 import ./cut { minimum_cut }
 import ./evidence { Evidence }

@@ -25,6 +25,10 @@ pub spec fn NodeSet.is_within(self, other: NodeSet) -> Bool {
     and every node in 0..@flags.size { other.has(node) or not @has(node) }
 }
 
+pub spec fn NodeSet.is_set_of(self, nodes: [Int]) -> Bool {
+  (every node in nodes { @has(node) }) and every node, flag in @flags { flag == nodes.has(node) }
+}
+
 pub spec fn NodeSet.count(self) -> Int { range_list(0, @flags.size).sum(node => Int(@has(node))) }
 
 // The amount if the node is in the set, and otherwise 0.

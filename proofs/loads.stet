@@ -19,15 +19,17 @@ spec fn Span.load(self, level: Fraction, shares: [Int], node: Int) -> Int {
 // Which way a span's loads are limited by its level.
 spec data Limits { is_ceiling: Bool, is_floor: Bool }
 
+spec fn Limits.allow(self, excess: Int) -> Bool {
+  (excess <= 0 or not @is_ceiling) and (excess >= 0 or not @is_floor)
+}
+
 spec fn Span.is_balanced(self, level: Fraction, shares: [Int], limits: Limits) -> Bool {
   opaque
   (every id, edge in @edges {
     not @is_inner(id) or 0 <= item(shares, id) <= edge.weight * level.denominator
   })
     and every node in 0..@node_count() {
-      excess = @load(level, shares, node) - level.numerator
-      not @has(node)
-        or ((excess <= 0 or not limits.is_ceiling) and (excess >= 0 or not limits.is_floor))
+      not @has(node) or limits.allow(@load(level, shares, node) - level.numerator)
     }
 }
 
