@@ -4,7 +4,7 @@
 // candidate, and the cut separates the layers that are at least that dense from those that aren't.
 // If nothing comes off, the piece is one layer. Otherwise each side is a smaller piece.
 
-part proofs/levels, proofs/loads, proofs/pieces, proofs/tiers
+part proofs/levels, proofs/loads, proofs/pieces, proofs/stack, proofs/tiers
 
 import ./cut { minimum_cut }
 import ./evidence { Evidence }
@@ -27,6 +27,11 @@ pub fn search(
   goal: Goal,
 ) -> (List<Layer>, Evidence) {
   proved require is_valid(node_count, edges, forced)
+  claim result.1.tiers.size == node_count and result.1.supports(edges, forced, result.0)
+  claim result.0.size
+    == if goal is :first_layer { min(result.1.levels.size, 1) } else { result.1.levels.size }
+  claim never panics
+  claim terminates
 
   var is_forced = List.filled(node_count, false)
   for node in forced { is_forced[node] = true }
@@ -37,35 +42,79 @@ pub fn search(
     pending.push(whole_graph(node_count, edges).with_forced(is_forced))
   }
 
+  spec var found = Findings {
+    edges,
+    forced: NodeSet { flags: is_forced },
+    layers,
+    evidence,
+    spans: [],
+  }
+
+  prove found.forced.is_set_of(forced)
+  proof search_starts(found, pending, goal)
   while pending.pop() is some(piece) {
-    if goal is :first_layer and not layers.is_empty() {
-      evidence.add_tier(piece.nodes, piece.cut_at else panic("a cut left this piece behind"))
+    invariant found
+      == Findings { ..found, edges, forced: NodeSet { flags: is_forced }, layers, evidence }
+    invariant found.is_underway(pending, goal)
+    decreases steps_left(pending)
+
+    proof piece_is_next(found, piece, pending, goal)
+    if goal is :first_layer and piece.cut_at is some(level) {
+      evidence.add_tier(piece.nodes, level)
+      spec after = Findings { ..found, evidence, spans: found.spans + [piece.span] }
+      proof piece_is_skipped(found, after, piece, pending, level)
+      spec found = after
       continue
     }
 
     weight = piece.weight()
     candidate = Fraction(weight, piece.forced.size + piece.nodes.size)
-    cut = minimum_cut(piece.own_weights, piece.edges, candidate)
-    for at, id in piece.edge_ids { evidence.shares[id] = cut.shares[at] }
-    if cut.is_dense.has(false) {
-      (dense, sparse) = piece.split(cut.is_dense)
-      pending.push(Piece { ..sparse, cut_at: candidate })
+    is_dense = piece.cut(candidate, edit evidence.shares)
+    proof piece_is_cut(found, piece, pending, goal, candidate, is_dense, evidence)
+    spec found = Findings { ..found, evidence }
+    if is_dense.has(false) {
+      (dense, sparse) = piece.split(is_dense, candidate)
+      proof piece_is_split(found, piece, pending, goal, candidate, is_dense, dense, sparse)
+      pending.push(sparse)
       pending.push(dense)
     } else {
-      nodes = (piece.forced + piece.nodes).sorted()
-      evidence.add_tier(nodes, candidate)
-      layers.push(Layer { nodes, weight, density: candidate })
+      layer = Layer { nodes: piece.all_nodes(), weight, density: candidate }
+      evidence.add_tier(layer.nodes, candidate)
+      spec after = Findings {
+        ..found,
+        evidence,
+        layers: layers + [layer],
+        spans: found.spans + [piece.span],
+      }
+
+      proof piece_is_layer(found, after, piece, pending, goal, is_dense, layer)
+      spec found = after
+      layers.push(layer)
     }
   }
 
-  // No cut sees an edge to a forced node. Its other end holds it all.
-  for id, edge in edges {
-    if is_forced[edge.b] {
-      evidence.shares[id] = i128(edge.weight) * layers[0].density.denominator
-    }
+  proof { unfold found.is_underway(pending, goal) }
+  if layers.first() is some(first) {
+    share_forced_edges(edges, is_forced, first.density.denominator, edit evidence.shares)
   }
 
+  proof findings_pass(found, evidence, forced)
   (layers, evidence)
+}
+
+// No cut sees an edge to a forced node. Its other end holds it all.
+fn share_forced_edges(edges: [Edge], is_forced: [Bool], scale: Int, edit shares: List<i128>) {
+  proved require is_graph(is_forced.size, edges), shares.size == edges.size
+  claim shares.size == edges.size
+  claim every id, edge in edges {
+    shares[id] == if is_forced[edge.b] { edge.weight * scale } else { (old shares)[id] }
+  }
+
+  claim never panics
+
+  for id, edge in edges {
+    if is_forced[edge.b] { shares[id] = i128(edge.weight) * scale }
+  }
 }
 
 type Piece {
@@ -163,13 +212,48 @@ fn Piece.weight(self) -> Int {
   @forced_weight + @own_weights.sum() + @edges.sum(edge => edge.weight)
 }
 
+fn Piece.all_nodes(self) -> List<Int> {
+  proved require @is_ready()
+  claim @is_listed_by(result)
+  claim never panics
+
+  nodes = (@forced + @nodes).sorted()
+  proof nodes_are_sorted(self, nodes)
+  nodes
+}
+
+// Returns which nodes are on the dense side, and records how the cut shared each edge.
+fn Piece.cut(self, candidate: Fraction, edit shares: List<i128>) -> List<Bool> {
+  proved require @is_sound(), shares.size == @span.edges.size
+  claim result.size == @nodes.size and @is_cut(candidate, shares, result)
+  claim @span.has_changes(old shares, shares)
+  claim never panics
+  claim terminates
+
+  proof {
+    piece_is_light(self)
+    piece_lists_its_span(self)
+  }
+
+  cut = minimum_cut(@own_weights, @edges, candidate)
+  for at, id in @edge_ids {
+    invariant @span.has_changes(old shares, shares)
+    invariant every each in 0..at { shares[@edge_ids[each]] == cut.shares[each] }
+
+    shares[id] = cut.shares[at]
+  }
+
+  prove @shares(shares) == cut.shares
+  cut.is_dense
+}
+
 // Returns the dense side and the sparse one. An edge between them counts for its sparse end, since
 // the dense end will have been taken by then.
-fn Piece.split(self, is_dense: [Bool]) -> (Piece, Piece) {
+fn Piece.split(self, is_dense: [Bool], cut_at: Fraction? = none) -> (Piece, Piece) {
   spec upper = Span { ..@span, through: @boundary(is_dense) }
   spec lower = Span { ..@span, before: @boundary(is_dense) }
   proved require @is_sound(), is_dense.size == @nodes.size
-  claim @has_sides(is_dense, none, result.0, result.1)
+  claim @has_sides(is_dense, cut_at, result.0, result.1)
   claim never panics
 
   proof {
@@ -186,13 +270,12 @@ fn Piece.split(self, is_dense: [Bool]) -> (Piece, Piece) {
     span: proof_only(upper),
   }
 
-  var sparse = Piece { span: proof_only(lower) }, positions = List<Int>()
+  var sparse = Piece { cut_at, span: proof_only(lower) }, positions = List<Int>()
   for at, node in @nodes {
     invariant dense.has_nodes_of(self, at) and sparse.has_nodes_of(self, at)
     invariant positions.size == at and dense.nodes.size + sparse.nodes.size == at
     invariant every each, position in positions {
-      (if is_dense[each] { dense.nodes.get(position) } else { sparse.nodes.get(position) })
-        == @nodes[each]
+      is_placed(@nodes[each], position, is_dense[each], dense, sparse)
     }
 
     edit side = if is_dense[at] { dense } else { sparse }
@@ -203,20 +286,10 @@ fn Piece.split(self, is_dense: [Bool]) -> (Piece, Piece) {
   for at, edge in @edges {
     invariant dense.has_edges_of(self, at) and sparse.has_edges_of(self, at)
 
-    prove 0 <= edge.a < @nodes.size and 0 <= edge.b < @nodes.size
+    proof edge_is_divided(self, is_dense, at)
+    prove is_placed(@nodes[edge.a], positions[edge.a], is_dense[edge.a], dense, sparse)
+    prove is_placed(@nodes[edge.b], positions[edge.b], is_dense[edge.b], dense, sparse)
     moved = Edge { ..edge, a: positions[edge.a], b: positions[edge.b] }
-    proof {
-      own_weight_fits(self, lower, @nodes[edge.a], at + 1)
-      own_weight_fits(self, lower, @nodes[edge.b], at + 1)
-    }
-
-    prove is_dense[edge.a]
-      or not is_dense[edge.b]
-      or sparse.own_weights[moved.a] + edge.weight == @brought(lower, @nodes[edge.a], at + 1)
-    prove is_dense[edge.b]
-      or not is_dense[edge.a]
-      or sparse.own_weights[moved.b] + edge.weight == @brought(lower, @nodes[edge.b], at + 1)
-    prove edge.weight >= 0
     match (is_dense[edge.a], is_dense[edge.b]) {
       (true, true) => dense.add_edge(@edge_ids[at], moved)
       (false, false) => sparse.add_edge(@edge_ids[at], moved)

@@ -165,6 +165,41 @@ proof fn own_weight_fits(piece: Piece, side: Span, node: Int, end: Int) {
   parts_are_light(piece.span.node_count(), side.edges, id => side.owned(node, id))
 }
 
+spec fn is_placed(node: Int, position: Int, is_dense: Bool, dense: Piece, sparse: Piece) -> Bool {
+  if is_dense {
+    0 <= position < dense.nodes.size and dense.nodes[position] == node
+  } else {
+    0 <= position < sparse.nodes.size and sparse.nodes[position] == node
+  }
+}
+
+proof fn edge_is_divided(piece: Piece, is_dense: [Bool], at: Int) {
+  require piece.is_sound(), is_dense.size == piece.nodes.size, 0 <= at < piece.edges.size
+
+  spec upper = Span { ..piece.span, through: piece.boundary(is_dense) }
+  spec lower = Span { ..piece.span, before: piece.boundary(is_dense) }
+  spec edge = piece.edges[at]
+  spec id = piece.edge_ids[at]
+  claim edge.weight >= 0
+  claim upper.is_inner(id) == (is_dense[edge.a] and is_dense[edge.b])
+  claim lower.is_inner(id) == not (is_dense[edge.a] or is_dense[edge.b])
+  claim lower.owner(id)
+    == if is_dense[edge.a] == is_dense[edge.b] {
+      -1
+    } else if is_dense[edge.a] {
+      piece.nodes[edge.b]
+    } else {
+      piece.nodes[edge.a]
+    }
+
+  claim lower.owner(id) < 0
+    or piece.brought(lower, lower.owner(id), at) + edge.weight <= Int.max_value()
+
+  piece_lists_its_span(piece)
+  boundary_divides(piece, is_dense)
+  own_weight_fits(piece, lower, lower.owner(id), at + 1)
+}
+
 spec fn Piece.trial(self, candidate: Fraction) -> Trial {
   Trial { own_weights: @own_weights, edges: @edges, candidate }
 }

@@ -106,6 +106,38 @@ spec fn Piece.has(self, node: Int) -> Bool {
   @span.through.has(node) and (@cut_at is none or not @span.before.has(node))
 }
 
+spec fn Piece.is_listed_by(self, nodes: [Int]) -> Bool {
+  nodes.size == @size() and is_listing(nodes, @span.node_count(), node => @has(node))
+}
+
+proof fn nodes_are_sorted(piece: Piece, nodes: [Int]) {
+  require piece.is_ready(), is_permutation(nodes, piece.forced + piece.nodes)
+  require every j in 0..nodes.size {
+    every i in 0..j { nodes[i] <= nodes[j] }
+  }
+
+  claim piece.is_listed_by(nodes)
+
+  piece_lists_its_span(piece)
+  filter_is_listing(piece.span.node_count(), node => piece.span.before.has(node))
+  prove (piece.forced + piece.nodes).all_distinct(node => node)
+  prove nodes.all_distinct(node => node)
+}
+
+// Whether the only changes since `before` are a new tier for this piece, and perhaps its layer.
+spec fn Findings.has_finished(
+  self,
+  before: Findings,
+  piece: Piece,
+  nodes: [Int],
+  level: Fraction,
+) -> Bool {
+  @edges == before.edges
+    and @forced == before.forced
+    and @spans == before.spans + [piece.span]
+    and @evidence.has_added(before.evidence, nodes, level)
+}
+
 proof fn tier_is_added(
   found: Findings,
   after: Findings,
@@ -118,11 +150,7 @@ proof fn tier_is_added(
 
   require found.is_sound(), found.leads_to(count, span), span.before.is_within(span.through)
   require (piece.cut_at is none) == (count == 0)
-  require is_listing(nodes, found.node_count(), node => piece.has(node))
-  require after.edges == found.edges,
-    after.forced == found.forced,
-    after.spans == found.spans + [span]
-  require after.evidence.has_added(found.evidence, nodes, level)
+  require piece.is_listed_by(nodes), after.has_finished(found, piece, nodes, level)
   require if found.evidence.levels.last() is some(above) { level.is_below(above) }
   require span.is_balanced(level, found.evidence.shares, after.limits(count))
   require after.layers == found.layers
