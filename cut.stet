@@ -7,7 +7,7 @@
 // The flow is found by push-relabel. The graph library's max_flow won't do, since its capacities
 // are u32s, and these are weights times the candidate's denominator.
 
-part proofs/labels, proofs/network, proofs/progress
+part proofs/building, proofs/labels, proofs/network, proofs/progress
 
 import ./fraction { Fraction }
 import ./input { Edge, is_graph }
@@ -88,49 +88,41 @@ fn Network.new(own_weights: [Int], edges: [Edge], candidate: Fraction) -> Networ
   var first_arc = ends_of_arcs(node_count, edges)
   var arcs = List.filled(2 * edges.size, Arc { target: 0, opposite: 0, share: 0 })
   var arcs_from_a = List<Int>()
-  spec starts = [0] + first_arc
-  spec halves = range_list(0, edges.size).map(id => trial.whole(id) / 2)
-  spec var edge_ids = arcs.map(_ => -1)
-  prove trial.shares_fit(halves)
+  spec var draft = Draft {
+    trial,
+    starts: [0] + first_arc,
+    first_arc,
+    arcs,
+    arcs_from_a,
+    edge_ids: arcs.map(_ => -1),
+  }
+
   for id, edge in edges {
-    invariant arcs_from_a.size == id and edge_ids.size == arcs.size
-    invariant edge_ids.count(each => each < 0) == 2 * (edges.size - id)
-    invariant every node, start in first_arc { start == starts[node] + degree(edges[id..], node) }
-    invariant every node, start in first_arc { starts[node] <= start <= starts[node + 1] }
-    invariant every done, at in arcs_from_a {
-      is_pair(trial, arcs, edge_ids, done, at) and arcs[at].share == halves[done]
+    invariant draft == Draft { ..draft, trial, first_arc, arcs, arcs_from_a }
+    invariant draft.has_sizes() and draft.is_sound() and arcs_from_a.size == id
+    invariant every node, amount in excess {
+      amount == trial.excess_before(halves(trial), node, id)
     }
 
-    invariant every at, done in edge_ids { done < 0 or is_end(arcs, arcs_from_a, done, at) }
-    invariant every done, at in arcs_from_a {
-      first_arc[edges[done].a] <= at < starts[edges[done].a + 1]
-        and first_arc[edges[done].b] <= arcs[at].opposite < starts[edges[done].b + 1]
-    }
-
-    invariant every node, amount in excess { amount == trial.excess_before(halves, node, id) }
-
-    proof {
-      whole_is_bounded(trial, id)
-      excess_is_bounded(trial, halves, edge.a, id)
-      excess_is_bounded(trial, halves, edge.b, id)
-    }
-
+    proof halves_have_room(trial, id)
+    proof next_positions_are_free(draft)
     whole = scale * edge.weight
     share = whole / 2
-    prove whole == trial.whole(id) and share == halves[id]
     excess[edge.a] += share
     excess[edge.b] += whole - share
     first_arc[edge.a] -= 1
     from_a = first_arc[edge.a]
     first_arc[edge.b] -= 1
     from_b = first_arc[edge.b]
-    prove starts[edge.a] <= from_a < starts[edge.a + 1]
-      and starts[edge.b] <= from_b < starts[edge.b + 1]
-    prove from_a != from_b and edge_ids[from_a] < 0 and edge_ids[from_b] < 0
     arcs[from_a] = Arc { target: edge.b, opposite: from_b, share }
     arcs[from_b] = Arc { target: edge.a, opposite: from_a, share: whole - share }
     arcs_from_a.push(from_a)
-    spec edge_ids = edge_ids.with_item_at(from_a, id).with_item_at(from_b, id)
+
+    prove whole == trial.whole(id) and share == halves(trial)[id]
+    spec edge_ids = draft.edge_ids.with_item_at(from_a, id).with_item_at(from_b, id)
+    spec next = Draft { ..draft, first_arc, arcs, arcs_from_a, edge_ids }
+    proof edge_is_added(draft, next, from_a, from_b)
+    spec draft = next
   }
 
   network = Network {
@@ -141,11 +133,10 @@ fn Network.new(own_weights: [Int], edges: [Edge], candidate: Fraction) -> Networ
     labels: List.filled(node_count, 0),
     cut_off: node_count,
     trial: proof_only(trial),
-    edge_ids: proof_only(edge_ids),
+    edge_ids: proof_only(draft.edge_ids),
   }
 
-  prove network.shares() == halves
-  prove every at, id in edge_ids { is_end(network.arcs, network.arcs_from_a, id, at) }
+  proof draft_is_finished(draft, network)
   network
 }
 

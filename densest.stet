@@ -3,6 +3,10 @@
 
 pub module
 
+// These cover a function that's added later too, and `stet add` proves the first for a user.
+must not panic
+must terminate
+
 import ./fraction
 import ./input { is_first_fault, is_valid, validate }
 import ./layer { densities_fall, is_densest, is_taken }
@@ -34,6 +38,9 @@ pub fn find(node_count: Size, edges: [Edge], forced: [Int] = []) -> Layer fails 
     })
   }
 
+  claim never panics
+  claim terminates
+
   validate(node_count, edges, forced)
   if node_count == 0 { fail :no_nodes }
   checked_search(node_count, edges, forced, :first_layer)[0]
@@ -55,6 +62,9 @@ pub fn layers(node_count: Size, edges: [Edge], forced: [Int] = []) -> List<Layer
     every node in 0..node_count { result.count(each => each.nodes.has(node)) == 1 }
   }
 
+  claim never panics
+  claim terminates
+
   validate(node_count, edges, forced)
   found = checked_search(node_count, edges, forced, :all_layers)
   prove every node in 0..node_count { found.count(each => each.nodes.has(node)) == 1 } by {
@@ -64,11 +74,13 @@ pub fn layers(node_count: Size, edges: [Edge], forced: [Int] = []) -> List<Layer
   found
 }
 
-// The search itself isn't proved. The claims hold because its answer is checked on every call.
+// The check is proved to pass. It still runs, so that an answer's being right doesn't rest on the
+// search's much longer proof.
 fn checked_search(node_count: Size, edges: [Edge], forced: [Int], goal: Goal) -> List<Layer> {
   proved require is_valid(node_count, edges, forced)
   claim every at, each in result { is_densest(node_count, edges, forced, result[..at], each) }
   claim densities_fall(result)
+  claim node_count == 0 or result.size > 0
   claim if goal is :all_layers {
     every node in 0..node_count { is_taken(result, node) }
   }

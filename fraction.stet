@@ -19,6 +19,8 @@ pub fn Fraction.new(numerator: Int, denominator: Int) -> Fraction {
 
   divisor = numerator.gcd(denominator)
   proof is_lowest(numerator, denominator, divisor, numerator / divisor, denominator / divisor)
+
+  // allow(slow-guard): the `where` stays for callers who build a Fraction, and a gcd is quick.
   Fraction { numerator: numerator / divisor, denominator: denominator / divisor }
 }
 

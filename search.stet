@@ -10,10 +10,10 @@ import ./cut { minimum_cut }
 import ./evidence { Evidence }
 import ./fraction { Fraction }
 import ./input { Edge, is_graph, is_valid }
-import ./layer { Layer }
+import ./layer { Layer, is_ascending }
 import ./sums {
-  NodeSet, edge_at, filter_is_listing, filter_narrows, is_listing, item, sum_by_node,
-  sum_by_position,
+  NodeSet, edge_at, filter_is_listing, filter_narrows, is_listing, item, one_term, sum_by_position,
+  sums_add,
 }
 import ./trial { Trial, cut_is_best, no_gain_leaves_no_excess }
 
@@ -160,9 +160,9 @@ fn whole_graph(node_count: Size, edges: [Edge]) -> Piece {
       weight == range_list(0, id).sum(each => span.owned(node, each))
     }
 
-    invariant every weight in piece.own_weights { weight <= edges[..id].sum(each => each.weight) }
-
-    prove edges[..id + 1].sum(each => each.weight) <= Int.max_value()
+    prove span.is_inner(id) == (edge.a != edge.b)
+      and span.owner(id) == if edge.a == edge.b { edge.a } else { -1 }
+    proof parts_are_light(node_count, edges, id + 1, each => span.owned(edge.a, each))
     if edge.a == edge.b {
       piece.own_weights[edge.a] += edge.weight
     } else {
@@ -256,13 +256,6 @@ fn Piece.split(self, is_dense: [Bool], cut_at: Fraction? = none) -> (Piece, Piec
   claim @has_sides(is_dense, cut_at, result.0, result.1)
   claim never panics
 
-  proof {
-    piece_lists_its_span(self)
-    boundary_divides(self, is_dense)
-    side_is_part(self, upper)
-    side_is_part(self, lower)
-  }
-
   var dense = Piece {
     cut_at: @cut_at,
     forced: @forced,
@@ -270,7 +263,65 @@ fn Piece.split(self, is_dense: [Bool], cut_at: Fraction? = none) -> (Piece, Piec
     span: proof_only(upper),
   }
 
-  var sparse = Piece { cut_at, span: proof_only(lower) }, positions = List<Int>()
+  var sparse = Piece { cut_at, span: proof_only(lower) }
+  positions = @split_nodes(is_dense, edit dense, edit sparse)
+  proof {
+    boundary_divides(self, is_dense)
+    side_is_part(self, lower)
+    filter_is_listing(lower.node_count(), node => lower.has(node))
+    prove is_ascending(sparse.nodes) and @edges.size == @edge_ids.size
+  }
+
+  for at, edge in @edges {
+    invariant dense.has_edges_of(self, at) and sparse.has_edges_of(self, at)
+
+    proof edge_is_divided(self, is_dense, at)
+    prove is_placed(@nodes[edge.a], positions[edge.a], is_dense[edge.a], dense, sparse)
+    prove is_placed(@nodes[edge.b], positions[edge.b], is_dense[edge.b], dense, sparse)
+    moved = Edge { ..edge, a: positions[edge.a], b: positions[edge.b] }
+    spec was = (dense, sparse)
+    prove every each, weight in sparse.own_weights {
+      weight == @brought(lower, sparse.nodes[each], at)
+    }
+
+    match (is_dense[edge.a], is_dense[edge.b]) {
+      (true, true) => dense.add_edge(@edge_ids[at], moved)
+      (false, false) => sparse.add_edge(@edge_ids[at], moved)
+      (false, true) => sparse.own_weights[moved.a] += edge.weight
+      (true, false) => sparse.own_weights[moved.b] += edge.weight
+    }
+
+    proof {
+      side_takes_edge(self, at, moved, was.0, dense)
+      side_takes_edge(self, at, moved, was.1, sparse)
+    }
+  }
+
+  proof {
+    side_is_sound(self, dense)
+    side_is_sound(self, sparse)
+  }
+
+  (dense, sparse)
+}
+
+// Gives each node to its side, and returns their positions there.
+fn Piece.split_nodes(self, is_dense: [Bool], edit dense: Piece, edit sparse: Piece) -> List<Int> {
+  proved require @has_weights_of(@span), is_dense.size == @nodes.size
+  proved require dense.has_nodes_of(self, 0), sparse.has_nodes_of(self, 0)
+  proved require every at, node in @nodes {
+    dense.span.has(node) == is_dense[at] and sparse.span.has(node) != is_dense[at]
+  }
+
+  claim dense.has_nodes_of(self, @nodes.size) and sparse.has_nodes_of(self, @nodes.size)
+  claim result.size == @nodes.size and dense.nodes.size + sparse.nodes.size == @nodes.size
+  claim every at, position in result {
+    is_placed(@nodes[at], position, is_dense[at], dense, sparse)
+  }
+
+  claim never panics
+
+  var positions = List<Int>()
   for at, node in @nodes {
     invariant dense.has_nodes_of(self, at) and sparse.has_nodes_of(self, at)
     invariant positions.size == at and dense.nodes.size + sparse.nodes.size == at
@@ -282,21 +333,5 @@ fn Piece.split(self, is_dense: [Bool], cut_at: Fraction? = none) -> (Piece, Piec
     positions.push(side.add_node(node, @own_weights[at]))
   }
 
-  proof filter_is_listing(lower.node_count(), node => lower.has(node))
-  for at, edge in @edges {
-    invariant dense.has_edges_of(self, at) and sparse.has_edges_of(self, at)
-
-    proof edge_is_divided(self, is_dense, at)
-    prove is_placed(@nodes[edge.a], positions[edge.a], is_dense[edge.a], dense, sparse)
-    prove is_placed(@nodes[edge.b], positions[edge.b], is_dense[edge.b], dense, sparse)
-    moved = Edge { ..edge, a: positions[edge.a], b: positions[edge.b] }
-    match (is_dense[edge.a], is_dense[edge.b]) {
-      (true, true) => dense.add_edge(@edge_ids[at], moved)
-      (false, false) => sparse.add_edge(@edge_ids[at], moved)
-      (false, true) => sparse.own_weights[moved.a] += edge.weight
-      (true, false) => sparse.own_weights[moved.b] += edge.weight
-    }
-  }
-
-  (dense, sparse)
+  positions
 }

@@ -70,34 +70,16 @@ pub proof fn sum_by_position(
 ) {
   require kept == range_list(0, count).filter(keep)
   require every at, number in kept { by_position(at) == by_number(number) }
+  require every number in 0..count { keep(number) or by_number(number) == 0 }
   decreases count
-  claim range_list(0, kept.size).sum(by_position)
-    == range_list(0, count).sum(number => if keep(number) { by_number(number) } else { 0 })
+  claim range_list(0, kept.size).sum(by_position) == range_list(0, count).sum(by_number)
 
   if count > 0 {
     sum_by_position(range_list(0, count - 1).filter(keep), count - 1, keep, by_position, by_number)
   }
 }
 
-// If each of `count` amounts goes to one node, a set's nodes get those that go to the set.
-pub proof fn sum_by_node(set: NodeSet, count: Int, owner: fn(Int) -> Int, amount: fn(Int) -> Int) {
-  spec ids = range_list(0, count)
-  claim range_list(0, set.flags.size)
-      .sum(node => set.pick(node, ids.sum(id => if owner(id) == node { amount(id) } else { 0 })))
-    == ids.sum(id => set.pick(owner(id), amount(id)))
-
-  if count > 0 {
-    sum_by_node(set, count - 1, owner, amount)
-    last = count - 1
-    one_term(
-      set.flags.size,
-      owner(last),
-      node => set.pick(node, if owner(last) == node { amount(last) } else { 0 }),
-    )
-  }
-}
-
-proof fn one_term(count: Int, only: Int, term: fn(Int) -> Int) {
+pub proof fn one_term(count: Int, only: Int, term: fn(Int) -> Int) {
   require every at in 0..count { at == only or term(at) == 0 }
   claim range_list(0, count).sum(term) == if 0 <= only < count { term(only) } else { 0 }
 
@@ -111,4 +93,17 @@ pub proof fn terms_tie(count: Int, lower: fn(Int) -> Int, higher: fn(Int) -> Int
     or every at in 0..count { lower(at) == higher(at) }
 
   if count > 0 { terms_tie(count - 1, lower, higher) }
+}
+
+pub proof fn sums_add(
+  count: Int,
+  whole: fn(Int) -> Int,
+  first: fn(Int) -> Int,
+  second: fn(Int) -> Int,
+) {
+  require every at in 0..count { whole(at) == first(at) + second(at) }
+  claim range_list(0, count).sum(whole)
+    == range_list(0, count).sum(first) + range_list(0, count).sum(second)
+
+  if count > 0 { sums_add(count - 1, whole, first, second) }
 }

@@ -2,7 +2,7 @@
 
 import ./fraction { Fraction }
 import ./input { Edge, is_graph }
-import ./sums { NodeSet, edge_at, item, sum_by_node, terms_tie }
+import ./sums { NodeSet, edge_at, item, one_term, sums_add, terms_tie }
 
 // A graph, and the density that's tried on it.
 pub spec data Trial { own_weights: List<Int>, edges: List<Edge>, candidate: Fraction }
@@ -113,7 +113,7 @@ pub proof fn share_moves(trial: Trial, shares: [Int], at: Int, share: Int, node:
   )
 }
 
-pub proof fn gain_is_excess_less_leaks(trial: Trial, shares: [Int], set: NodeSet) {
+pub proof fn gain_is_excess_less_leaks(trial: Trial, shares: [i128], set: NodeSet) {
   require set.flags.size == trial.own_weights.size
 
   spec nodes = range_list(0, set.flags.size)
@@ -123,7 +123,7 @@ pub proof fn gain_is_excess_less_leaks(trial: Trial, shares: [Int], set: NodeSet
       - ids.sum(at => trial.leak(shares, set, at))
 
   Fraction { numerator, denominator } = trial.candidate
-  set_holds(trial, shares, set)
+  set_holds(trial, shares, set, trial.edges.size)
   sum_scaled(
     nodes,
     denominator,
@@ -133,39 +133,45 @@ pub proof fn gain_is_excess_less_leaks(trial: Trial, shares: [Int], set: NodeSet
   sum_scaled(nodes, numerator, node => Int(set.has(node)), node => set.pick(node, numerator))
 }
 
-proof fn set_holds(trial: Trial, shares: [Int], set: NodeSet) {
+proof fn set_holds(trial: Trial, shares: [i128], set: NodeSet, end: Int) {
   spec nodes = range_list(0, set.flags.size)
-  spec ids = range_list(0, trial.edges.size)
+  spec ids = range_list(0, end)
   claim nodes.sum(node => set.pick(node, ids.sum(at => trial.held(shares, node, at))))
     == ids.sum(at => set.weight_of(edge_at(trial.edges, at))) * trial.candidate.denominator
       + ids.sum(at => trial.leak(shares, set, at))
 
-  edges = trial.edges
-  sum_by_node(set, edges.size, at => edge_at(edges, at).a, at => item(shares, at))
-  sum_by_node(set, edges.size, at => edge_at(edges, at).b, at => trial.whole(at) - item(shares, at))
-  prove every node in nodes {
-    ids.sum(at => trial.held(shares, node, at))
-      == ids.sum(at => if edge_at(edges, at).a == node { item(shares, at) } else { 0 })
-        + ids.sum(at => if edge_at(edges, at).b == node {
-          trial.whole(at) - item(shares, at)
-        } else {
-          0
-        })
+  if end > 0 {
+    set_holds(trial, shares, set, end - 1)
+    set_holds_edge(trial, shares, set, end - 1)
+    sums_add(
+      set.flags.size,
+      node => set.pick(node, ids.sum(at => trial.held(shares, node, at))),
+      node => set.pick(node, range_list(0, end - 1).sum(at => trial.held(shares, node, at))),
+      node => set.pick(node, trial.held(shares, node, end - 1)),
+    )
   }
+}
 
-  prove nodes.sum(node => set.pick(node, ids.sum(at => trial.held(shares, node, at))))
-    == ids.sum(at => set.pick(edge_at(edges, at).a, item(shares, at)))
-      + ids.sum(at => set.pick(edge_at(edges, at).b, trial.whole(at) - item(shares, at)))
-  sum_scaled(
-    ids,
-    trial.candidate.denominator,
-    at => set.weight_of(edge_at(trial.edges, at)),
-    at => set.pick(edge_at(edges, at).a, set.pick(edge_at(edges, at).b, trial.whole(at))),
+proof fn set_holds_edge(trial: Trial, shares: [i128], set: NodeSet, at: Int) {
+  spec edge = edge_at(trial.edges, at)
+  claim range_list(0, set.flags.size).sum(node => set.pick(node, trial.held(shares, node, at)))
+    == set.weight_of(edge) * trial.candidate.denominator + trial.leak(shares, set, at)
+
+  count = set.flags.size
+  for_a = set.pick(edge.a, item(shares, at))
+  for_b = set.pick(edge.b, trial.whole(at) - item(shares, at))
+  one_term(count, edge.a, node => if node == edge.a { for_a } else { 0 })
+  one_term(count, edge.b, node => if node == edge.b { for_b } else { 0 })
+  sums_add(
+    count,
+    node => set.pick(node, trial.held(shares, node, at)),
+    node => if node == edge.a { for_a } else { 0 },
+    node => if node == edge.b { for_b } else { 0 },
   )
 }
 
 // The dense side is the largest of the sets that gain the most.
-pub proof fn cut_is_best(trial: Trial, shares: [Int], dense: NodeSet, set: NodeSet) {
+pub proof fn cut_is_best(trial: Trial, shares: [i128], dense: NodeSet, set: NodeSet) {
   require trial.is_cut(shares, dense), set.flags.size == dense.flags.size
   claim trial.gain(set) <= trial.gain(dense)
   claim trial.gain(set) < trial.gain(dense) or set.is_within(dense)
@@ -196,7 +202,7 @@ pub proof fn cut_is_best(trial: Trial, shares: [Int], dense: NodeSet, set: NodeS
   }
 }
 
-pub proof fn no_gain_leaves_no_excess(trial: Trial, shares: [Int], set: NodeSet) {
+pub proof fn no_gain_leaves_no_excess(trial: Trial, shares: [i128], set: NodeSet) {
   require trial.is_stuck(shares, set), trial.gain(set) == 0
   claim every node in 0..set.flags.size { set.pick(node, trial.excess(shares, node)) == 0 }
 

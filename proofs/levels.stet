@@ -59,7 +59,7 @@ proof fn lead_is_measured(piece: Piece, level: Fraction) {
   require piece.is_sound(), piece.counts_forced()
   claim piece.lead(level) == piece.total() * level.denominator - level.numerator * piece.size()
 
-  size_is_counted(piece, level)
+  size_is_counted(piece)
   unfold gain(piece.span.edges, level, piece.span.through)
   unfold gain(piece.span.edges, level, piece.span.before)
 }
@@ -78,7 +78,7 @@ proof fn nothing_weighs_nothing(piece: Piece) {
   }
 }
 
-proof fn size_is_counted(piece: Piece, level: Fraction) {
+proof fn size_is_counted(piece: Piece) {
   require piece.is_sound(), piece.counts_forced()
 
   spec span = piece.span
@@ -86,9 +86,15 @@ proof fn size_is_counted(piece: Piece, level: Fraction) {
     == span.through.count() - if piece.cut_at is none { 0 } else { span.before.count() }
 
   piece_lists_its_span(piece)
-  weight_is_added(piece, level, span.through, NodeSet.filled(piece.nodes.size, true))
+  count_is_added(piece, span.through, NodeSet.filled(piece.nodes.size, true))
   if piece.cut_at is none {
-    sum_by_position(piece.forced, span.node_count(), node => span.before.has(node), _ => 1, _ => 1)
+    sum_by_position(
+      piece.forced,
+      span.node_count(),
+      node => span.before.has(node),
+      _ => 1,
+      node => Int(span.before.has(node)),
+    )
     prove piece.forced.size == span.before.count()
   }
 }
@@ -136,9 +142,9 @@ proof fn reaches_its_border(piece: Piece, next: Piece) {
 }
 
 // A piece's own shares, from those of the caller's edges.
-spec fn Piece.shares(self, shares: [Int]) -> List<Int> { @edge_ids.map(id => item(shares, id)) }
+spec fn Piece.shares(self, shares: [i128]) -> List<Int> { @edge_ids.map(id => item(shares, id)) }
 
-spec fn Piece.is_cut(self, level: Fraction, shares: [Int], is_dense: [Bool]) -> Bool {
+spec fn Piece.is_cut(self, level: Fraction, shares: [i128], is_dense: [Bool]) -> Bool {
   opaque
   @trial(level).is_cut(@shares(shares), NodeSet { flags: is_dense })
 }
@@ -146,7 +152,7 @@ spec fn Piece.is_cut(self, level: Fraction, shares: [Int], is_dense: [Bool]) -> 
 proof fn boundary_is_best(
   piece: Piece,
   level: Fraction,
-  shares: [Int],
+  shares: [i128],
   is_dense: [Bool],
   set: NodeSet,
 ) {
@@ -173,6 +179,7 @@ proof fn gain_is_added(piece: Piece, level: Fraction, set: NodeSet, positions: N
     == gain(piece.span.edges, level, set) - gain(piece.span.edges, level, piece.span.before)
 
   weight_is_added(piece, level, set, positions)
+  count_is_added(piece, set, positions)
 }
 
 // Whether these are the sides of a piece that was cut at this level.
@@ -200,7 +207,7 @@ spec fn Piece.has_sides(
 proof fn sides_are_ready(
   piece: Piece,
   level: Fraction,
-  shares: [Int],
+  shares: [i128],
   is_dense: [Bool],
   dense: Piece,
   sparse: Piece,

@@ -2,7 +2,7 @@
 
 part of search
 
-spec fn Span.held(self, level: Fraction, shares: [Int], node: Int, id: Int) -> Int {
+spec fn Span.held(self, level: Fraction, shares: [i128], node: Int, id: Int) -> Int {
   Edge { a, b, weight } = edge_at(@edges, id)
   whole = weight * level.denominator
   if not @is_inner(id) {
@@ -12,7 +12,7 @@ spec fn Span.held(self, level: Fraction, shares: [Int], node: Int, id: Int) -> I
   if a == node { item(shares, id) } else if b == node { whole - item(shares, id) } else { 0 }
 }
 
-spec fn Span.load(self, level: Fraction, shares: [Int], node: Int) -> Int {
+spec fn Span.load(self, level: Fraction, shares: [i128], node: Int) -> Int {
   range_list(0, @edges.size).sum(id => @held(level, shares, node, id))
 }
 
@@ -23,7 +23,7 @@ spec fn Limits.allow(self, excess: Int) -> Bool {
   (excess <= 0 or not @is_ceiling) and (excess >= 0 or not @is_floor)
 }
 
-spec fn Span.is_balanced(self, level: Fraction, shares: [Int], limits: Limits) -> Bool {
+spec fn Span.is_balanced(self, level: Fraction, shares: [i128], limits: Limits) -> Bool {
   opaque
   (every id, edge in @edges {
     not @is_inner(id) or 0 <= item(shares, id) <= edge.weight * level.denominator
@@ -36,8 +36,8 @@ spec fn Span.is_balanced(self, level: Fraction, shares: [Int], limits: Limits) -
 proof fn other_shares_are_ignored(
   span: Span,
   level: Fraction,
-  shares: [Int],
-  changed: [Int],
+  shares: [i128],
+  changed: [i128],
   limits: Limits,
 ) {
   require span.is_balanced(level, shares, limits)
@@ -52,7 +52,7 @@ proof fn other_shares_are_ignored(
   }
 }
 
-proof fn load_in_piece(piece: Piece, level: Fraction, shares: [Int], at: Int) {
+proof fn load_in_piece(piece: Piece, level: Fraction, shares: [i128], at: Int) {
   require piece.is_sound(), 0 <= at < piece.nodes.size
   claim piece.span.load(level, shares, piece.nodes[at]) - level.numerator
     == piece.trial(level).excess(piece.shares(shares), at)
@@ -65,12 +65,12 @@ proof fn load_in_piece(piece: Piece, level: Fraction, shares: [Int], at: Int) {
     span.edges.size,
     id => span.is_inner(id),
     each => piece.trial(level).held(piece.shares(shares), at, each),
-    id => span.held(level, shares, node, id),
+    id => if span.is_inner(id) { span.held(level, shares, node, id) } else { 0 },
   )
   load_has_two_parts(span, level, shares, node)
 }
 
-proof fn load_has_two_parts(span: Span, level: Fraction, shares: [Int], node: Int) {
+proof fn load_has_two_parts(span: Span, level: Fraction, shares: [i128], node: Int) {
   require node >= 0
 
   spec ids = range_list(0, span.edges.size)
@@ -87,7 +87,7 @@ proof fn load_has_two_parts(span: Span, level: Fraction, shares: [Int], node: In
 }
 
 // A cut's shares fit, and the dense side holds none of the edges that cross it.
-proof fn cut_in_span(piece: Piece, level: Fraction, shares: [Int], is_dense: [Bool]) {
+proof fn cut_in_span(piece: Piece, level: Fraction, shares: [i128], is_dense: [Bool]) {
   require piece.is_sound(), piece.is_cut(level, shares, is_dense)
 
   spec span = piece.span
@@ -116,14 +116,14 @@ proof fn cut_in_span(piece: Piece, level: Fraction, shares: [Int], is_dense: [Bo
   }
 }
 
-spec fn Span.is_settled(self, level: Fraction, shares: [Int], dense: NodeSet, id: Int) -> Bool {
+spec fn Span.is_settled(self, level: Fraction, shares: [i128], dense: NodeSet, id: Int) -> Bool {
   Edge { a, b, weight } = edge_at(@edges, id)
   whole = weight * level.denominator
   0 <= item(shares, id) <= whole
     and (dense.has(a) == dense.has(b) or item(shares, id) == dense.pick(b, whole))
 }
 
-proof fn sparse_side_is_balanced(piece: Piece, level: Fraction, shares: [Int], is_dense: [Bool]) {
+proof fn sparse_side_is_balanced(piece: Piece, level: Fraction, shares: [i128], is_dense: [Bool]) {
   require piece.is_sound(), piece.is_cut(level, shares, is_dense), is_dense.size == piece.nodes.size
 
   spec sparse = Span { ..piece.span, before: piece.boundary(is_dense) }
@@ -148,7 +148,7 @@ proof fn sparse_side_is_balanced(piece: Piece, level: Fraction, shares: [Int], i
 }
 
 // If no load is below the piece's own density, none is above it.
-proof fn layer_is_balanced(piece: Piece, level: Fraction, shares: [Int], is_dense: [Bool]) {
+proof fn layer_is_balanced(piece: Piece, level: Fraction, shares: [i128], is_dense: [Bool]) {
   require piece.is_sound(),
     piece.lead(level) == 0,
     piece.is_cut(level, shares, is_dense),

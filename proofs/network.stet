@@ -2,25 +2,10 @@
 
 part of cut
 
-spec fn degree(edges: [Edge], node: Int) -> Int {
-  edges.sum(edge => Int(edge.a == node) + Int(edge.b == node))
-}
-
-spec fn ends_below(edges: [Edge], node: Int) -> Int {
-  edges.sum(edge => Int(edge.a < node) + Int(edge.b < node))
-}
-
 spec fn never_falls(numbers: [Int]) -> Bool {
   every j in 0..numbers.size {
     every i in 0..j { numbers[i] <= numbers[j] }
   }
-}
-
-// Whether starts[node]..starts[node + 1] has just enough room for each node's arcs.
-spec fn is_layout(edges: [Edge], starts: [Int]) -> Bool {
-  never_falls(starts)
-    and (every start in starts { 0 <= start <= 2 * edges.size })
-    and every node in 0..starts.size - 1 { starts[node + 1] == starts[node] + degree(edges, node) }
 }
 
 // Whether the arc at `from_a` and its opposite are the two ends of edge `id`, and share all of it.

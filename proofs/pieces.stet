@@ -41,16 +41,18 @@ spec fn weight_inside(edges: [Edge], set: NodeSet) -> Int {
   range_list(0, edges.size).sum(id => set.weight_of(edge_at(edges, id)))
 }
 
-// Whether each of a piece's edges is the caller's, renumbered.
+// Whether this is the caller's edge, renumbered for the piece.
+spec fn Piece.is_copy(self, edge: Edge, id: Int) -> Bool {
+  original = edge_at(@span.edges, id)
+  0 <= edge.a < @nodes.size
+    and 0 <= edge.b < @nodes.size
+    and @nodes[edge.a] == original.a
+    and @nodes[edge.b] == original.b
+    and edge.weight == original.weight
+}
+
 spec fn Piece.edges_match(self) -> Bool {
-  @edges.size == @edge_ids.size and every at, edge in @edges {
-    original = edge_at(@span.edges, @edge_ids[at])
-    0 <= edge.a < @nodes.size
-      and 0 <= edge.b < @nodes.size
-      and @nodes[edge.a] == original.a
-      and @nodes[edge.b] == original.b
-      and edge.weight == original.weight
-  }
+  @edges.size == @edge_ids.size and every at, edge in @edges { @is_copy(edge, @edge_ids[at]) }
 }
 
 spec fn Piece.has_weights_of(self, span: Span) -> Bool {
@@ -105,24 +107,53 @@ proof fn side_is_part(piece: Piece, side: Span) {
     == range_list(0, side.node_count()).filter(node => side.has(node))
   claim piece.edge_ids.filter(id => side.is_inner(id))
     == range_list(0, side.edges.size).filter(id => side.is_inner(id))
-  claim every node in 0..side.node_count() {
-    if side.has(node) {
-      side.own_weight(node)
-        == piece.span.own_weight(node) + piece.edge_ids.sum(id => side.owned(node, id))
-    }
-  }
 
   span = piece.span
+  unfold piece.is_sound()
   filter_narrows(span.node_count(), node => span.has(node), node => side.has(node))
   filter_narrows(span.edges.size, id => span.is_inner(id), id => side.is_inner(id))
-  prove every node in 0..side.node_count() {
-    if side.has(node) {
-      side.own_weight(node)
-        == span.own_weight(node) + piece.edge_ids.sum(id => side.owned(node, id))
-    }
-  } by {
-    filter_sum(range_list(0, span.edges.size), id => span.is_inner(id), id => side.owned(node, id))
+}
+
+proof fn all_is_brought(piece: Piece, side: Span, node: Int) {
+  require piece.is_sound(), side.edges == piece.span.edges
+  require piece.span.allows(side.before), piece.span.allows(side.through), side.has(node)
+  claim side.own_weight(node) == piece.brought(side, node, piece.edge_ids.size)
+
+  unfold piece.is_sound()
+  side_owns_more(piece.span, side, node, side.edges.size)
+}
+
+proof fn side_is_sound(piece: Piece, side: Piece) {
+  spec span = side.span
+
+  require piece.is_sound(), span.edges == piece.span.edges, span.before.is_within(span.through)
+  require piece.span.allows(span.before), piece.span.allows(span.through)
+  require side.nodes == piece.nodes.filter(node => span.has(node)),
+    side.has_edges_of(piece, piece.edge_ids.size)
+
+  claim side.is_sound()
+
+  side_is_part(piece, span)
+  prove span.is_valid() by { unfold piece.is_sound() }
+  prove every at, weight in side.own_weights { weight == span.own_weight(side.nodes[at]) } by {
+    all_is_brought(piece, span, side.nodes[at])
   }
+
+  unfold side.is_sound()
+}
+
+proof fn side_owns_more(span: Span, side: Span, node: Int, end: Int) {
+  require side.edges == span.edges,
+    span.allows(side.before),
+    span.allows(side.through),
+    side.has(node)
+
+  spec ids = range_list(0, end)
+  claim ids.sum(id => side.owned(node, id))
+    == ids.sum(id => span.owned(node, id))
+      + ids.filter(id => span.is_inner(id)).sum(id => side.owned(node, id))
+
+  if end > 0 { side_owns_more(span, side, node, end - 1) }
 }
 
 // Whether a side has its part of the first `end` nodes of the piece that's being split.
@@ -132,6 +163,7 @@ spec fn Piece.has_nodes_of(self, whole: Piece, end: Int) -> Bool {
 
 // The same for the edges.
 spec fn Piece.has_edges_of(self, whole: Piece, end: Int) -> Bool {
+  opaque
   @edge_ids == whole.edge_ids[..end].filter(id => @span.is_inner(id))
     and @edges_match()
     and @own_weights.size == @nodes.size
@@ -143,11 +175,12 @@ spec fn Piece.brought(self, side: Span, node: Int, end: Int) -> Int {
   @span.own_weight(node) + @edge_ids[..end].sum(id => side.owned(node, id))
 }
 
-proof fn parts_are_light(node_count: Int, edges: [Edge], part: fn(Int) -> Int) {
-  require is_valid(node_count, edges, []), every id, edge in edges { part(id) <= edge.weight }
-  claim range_list(0, edges.size).sum(part) <= Int.max_value()
+proof fn parts_are_light(node_count: Int, edges: [Edge], count: Int, part: fn(Int) -> Int) {
+  require is_valid(node_count, edges, []), 0 <= count <= edges.size
+  require every id, edge in edges { part(id) <= edge.weight }
+  claim range_list(0, count).sum(part) <= Int.max_value()
 
-  prove every end in 0..=edges.size {
+  prove every end in 0..=count {
     range_list(0, end).sum(part) <= edges[..end].sum(edge => edge.weight)
   }
 }
@@ -157,12 +190,39 @@ proof fn own_weight_fits(piece: Piece, side: Span, node: Int, end: Int) {
   require piece.span.allows(side.before), piece.span.allows(side.through)
   claim not side.has(node) or piece.brought(side, node, end) <= Int.max_value()
 
-  side_is_part(piece, side)
+  if side.has(node) { all_is_brought(piece, side, node) }
   prove piece.span.is_valid()
   prove every id in piece.edge_ids { side.owned(node, id) >= 0 }
   prove piece.edge_ids[..end].sum(id => side.owned(node, id))
     <= piece.edge_ids.sum(id => side.owned(node, id))
-  parts_are_light(piece.span.node_count(), side.edges, id => side.owned(node, id))
+  parts_are_light(piece.span.node_count(), side.edges, side.edges.size, id => side.owned(node, id))
+}
+
+proof fn side_takes_edge(whole: Piece, at: Int, moved: Edge, before: Piece, after: Piece) {
+  require 0 <= at < whole.edge_ids.size, before.has_edges_of(whole, at)
+  require after.nodes == before.nodes, after.span == before.span
+
+  spec id = whole.edge_ids[at]
+
+  require if after.span.is_inner(id) {
+    after.edge_ids == before.edge_ids + [id]
+      and after.edges == before.edges + [moved]
+      and after.is_copy(moved, id)
+  } else {
+    after.edge_ids == before.edge_ids and after.edges == before.edges
+  }
+
+  require after.own_weights.size == after.nodes.size
+  require every each, weight in after.own_weights {
+    weight == item(before.own_weights, each) + after.span.owned(after.nodes[each], id)
+  }
+
+  claim after.has_edges_of(whole, at + 1)
+
+  unfold before.has_edges_of(whole, at)
+  prove whole.edge_ids[..at + 1] == whole.edge_ids[..at] + [id]
+  prove after.edges_match()
+  unfold after.has_edges_of(whole, at + 1)
 }
 
 spec fn is_placed(node: Int, position: Int, is_dense: Bool, dense: Piece, sparse: Piece) -> Bool {
@@ -180,7 +240,7 @@ proof fn edge_is_divided(piece: Piece, is_dense: [Bool], at: Int) {
   spec lower = Span { ..piece.span, before: piece.boundary(is_dense) }
   spec edge = piece.edges[at]
   spec id = piece.edge_ids[at]
-  claim edge.weight >= 0
+  claim piece.is_copy(edge, id) and edge.weight >= 0
   claim upper.is_inner(id) == (is_dense[edge.a] and is_dense[edge.b])
   claim lower.is_inner(id) == not (is_dense[edge.a] or is_dense[edge.b])
   claim lower.owner(id)
@@ -218,52 +278,103 @@ proof fn weight_is_added(piece: Piece, candidate: Fraction, set: NodeSet, positi
   spec span = piece.span
   claim piece.trial(candidate).weight(positions)
     == weight_inside(span.edges, set) - weight_inside(span.edges, span.before)
-  claim positions.count() == set.count() - span.before.count()
 
-  piece_lists_its_span(piece)
-  nodes = range_list(0, span.node_count())
-  ids = range_list(0, span.edges.size)
-  prove positions.count() == set.count() - span.before.count() by {
-    sum_by_position(
-      piece.nodes,
-      span.node_count(),
-      node => span.has(node),
-      at => Int(positions.has(at)),
-      node => Int(set.has(node)),
-    )
-  }
+  own_weights_are_added(piece, set, positions)
+  inner_weights_are_added(piece, set, positions)
+  owners_add_up(span, set, span.edges.size)
+  edges_are_owned_or_inner(span, set, span.edges.size)
+}
 
-  prove range_list(0, piece.nodes.size).sum(at => positions.pick(at, item(piece.own_weights, at)))
-      == ids.sum(id => set.pick(span.owner(id), edge_at(span.edges, id).weight)) by {
-    sum_by_position(
-      piece.nodes,
-      span.node_count(),
-      node => span.has(node),
-      at => positions.pick(at, item(piece.own_weights, at)),
-      node => set.pick(node, span.own_weight(node)),
-    )
-    prove every node in nodes { span.has(node) or span.own_weight(node) == 0 }
-    sum_by_node(set, span.edges.size, id => span.owner(id), id => edge_at(span.edges, id).weight)
-  }
+proof fn count_is_added(piece: Piece, set: NodeSet, positions: NodeSet) {
+  require piece.is_sound(), piece.locates(set, positions)
+  claim positions.count() == set.count() - piece.span.before.count()
 
+  span = piece.span
+  unfold piece.is_sound()
+  sum_by_position(
+    piece.nodes,
+    span.node_count(),
+    node => span.has(node),
+    at => Int(positions.has(at)),
+    node => Int(set.has(node)) - Int(span.before.has(node)),
+  )
+}
+
+proof fn own_weights_are_added(piece: Piece, set: NodeSet, positions: NodeSet) {
+  require piece.is_sound(), piece.locates(set, positions)
+
+  spec span = piece.span
+  claim range_list(0, piece.own_weights.size)
+      .sum(at => positions.pick(at, item(piece.own_weights, at)))
+    == range_list(0, span.node_count()).sum(node => span.owned_in(set, node, span.edges.size))
+
+  unfold piece.is_sound()
+  sum_by_position(
+    piece.nodes,
+    span.node_count(),
+    node => span.has(node),
+    at => positions.pick(at, item(piece.own_weights, at)),
+    node => span.owned_in(set, node, span.edges.size),
+  )
+}
+
+proof fn inner_weights_are_added(piece: Piece, set: NodeSet, positions: NodeSet) {
+  require piece.is_sound(), piece.locates(set, positions)
+
+  spec span = piece.span
+  claim range_list(0, piece.edges.size).sum(at => positions.weight_of(edge_at(piece.edges, at)))
+    == range_list(0, span.edges.size).sum(id => span.inner_weight(set, id))
+
+  unfold piece.is_sound()
   sum_by_position(
     piece.edge_ids,
     span.edges.size,
     id => span.is_inner(id),
     at => positions.weight_of(edge_at(piece.edges, at)),
-    id => set.weight_of(edge_at(span.edges, id)),
+    id => span.inner_weight(set, id),
   )
-  edges_are_owned_or_inner(span, set)
 }
 
-proof fn edges_are_owned_or_inner(span: Span, set: NodeSet) {
+spec fn Span.inner_weight(self, set: NodeSet, id: Int) -> Int {
+  if @is_inner(id) { set.weight_of(edge_at(@edges, id)) } else { 0 }
+}
+
+// What a node of the span brings to a set, from the edges before `end`.
+spec fn Span.owned_in(self, set: NodeSet, node: Int, end: Int) -> Int {
+  if @has(node) {
+    set.pick(node, range_list(0, end).sum(id => @owned(node, id)))
+  } else {
+    0
+  }
+}
+
+proof fn owners_add_up(span: Span, set: NodeSet, end: Int) {
+  claim range_list(0, span.node_count()).sum(node => span.owned_in(set, node, end))
+    == range_list(0, end).sum(id => set.pick(span.owner(id), edge_at(span.edges, id).weight))
+
+  if end > 0 {
+    last = end - 1
+    owners_add_up(span, set, last)
+    one_term(span.node_count(), span.owner(last), node => set.pick(node, span.owned(node, last)))
+    sums_add(
+      span.node_count(),
+      node => span.owned_in(set, node, end),
+      node => span.owned_in(set, node, last),
+      node => set.pick(node, span.owned(node, last)),
+    )
+  }
+}
+
+proof fn edges_are_owned_or_inner(span: Span, set: NodeSet, end: Int) {
   require span.allows(set)
 
-  spec ids = range_list(0, span.edges.size)
-  claim weight_inside(span.edges, set)
-    == weight_inside(span.edges, span.before)
+  spec ids = range_list(0, end)
+  claim ids.sum(id => set.weight_of(edge_at(span.edges, id)))
+    == ids.sum(id => span.before.weight_of(edge_at(span.edges, id)))
       + ids.sum(id => set.pick(span.owner(id), edge_at(span.edges, id).weight))
-      + ids.sum(id => if span.is_inner(id) { set.weight_of(edge_at(span.edges, id)) } else { 0 })
+      + ids.sum(id => span.inner_weight(set, id))
+
+  if end > 0 { edges_are_owned_or_inner(span, set, end - 1) }
 }
 
 spec fn Piece.is_whole(self, node_count: Int) -> Bool {
@@ -284,7 +395,7 @@ proof fn weight_is_in_range(node_count: Int, edges: [Edge], set: NodeSet) {
   require is_valid(node_count, edges, [])
   claim 0 <= weight_inside(edges, set) <= Int.max_value()
 
-  parts_are_light(node_count, edges, id => set.weight_of(edge_at(edges, id)))
+  parts_are_light(node_count, edges, edges.size, id => set.weight_of(edge_at(edges, id)))
 }
 
 proof fn piece_is_light(piece: Piece) {

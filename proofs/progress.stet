@@ -79,31 +79,54 @@ proof fn push_is_downhill(
   claim after.height() == before.height() - amount
 
   arc_is_level(before, node, at)
-  prove every each, arc in before.arcs { before.arcs[arc.opposite].opposite == each } by {
-    arc_is_paired(before, each)
-  }
-
   prove every each in 0..after.cut_off { after.is_level_at(after.labels, each) } by {
-    prove before.is_level_at(before.labels, each)
+    push_is_level(before, after, node, at, amount, each)
   }
 
   prove every each in 0..after.cut_off { after.is_blocked(each, round.next_arc[each]) } by {
     prove before.is_blocked(each, round.next_arc[each])
   }
 
-  nodes = range_list(0, before.cut_off)
-  sum_differs_at(
-    nodes,
-    node,
-    each => before.height_of(each),
-    each => if each == node { after.height_of(each) } else { before.height_of(each) },
-  )
-  sum_differs_at(
-    nodes,
-    before.arcs[at].target,
-    each => after.height_of(each),
-    each => if each == node { after.height_of(each) } else { before.height_of(each) },
-  )
+  height_moves(before, after, node, before.arcs[at].target, amount, before.cut_off)
+}
+
+proof fn push_is_level(
+  before: Network,
+  after: Network,
+  from: Int,
+  at: Int,
+  amount: Int,
+  node: Int,
+) {
+  require before.is_sound(), before.has_arc(from, at), after.is_after_push(before, from, at, amount)
+  require amount >= 0, before.labels[before.arcs[at].target] < before.labels[from]
+  require 0 <= node < before.cut_off, before.is_level_at(before.labels, node)
+  claim after.is_level_at(after.labels, node)
+
+  prove every each in before.first_arc[node]..before.first_arc[node + 1] {
+    each == at or before.arcs[each].opposite != before.arcs[at].opposite
+  } by {
+    arc_is_paired(before, each)
+    arc_is_paired(before, at)
+  }
+
+  prove node == from or not before.has_arc(node, at)
+}
+
+proof fn height_moves(before: Network, after: Network, from: Int, to: Int, amount: Int, end: Int) {
+  require after.labels == before.labels,
+    after.excess.size == before.excess.size,
+    end <= before.excess.size
+  require every node, excess in after.excess {
+    excess == before.excess[node] + moved_to(node, from, to, amount)
+  }
+
+  claim range_list(0, end).sum(node => after.height_of(node))
+    == range_list(0, end).sum(node => before.height_of(node))
+      + (if 0 <= to < end { item(before.labels, to) * amount } else { 0 })
+      - (if 0 <= from < end { item(before.labels, from) * amount } else { 0 })
+
+  if end > 0 { height_moves(before, after, from, to, amount, end - 1) }
 }
 
 proof fn relabel_is_level(before: Network, after: Network, node: Int, label: Int) {

@@ -6,14 +6,14 @@ part of search
 spec fn steps_left(pending: [Piece]) -> Int { pending.sum(piece => max(2 * piece.size() - 1, 1)) }
 
 // A piece that won't be divided needs the loads that its cut left.
-spec fn Piece.keeps_loads(self, goal: Goal, shares: [Int]) -> Bool {
+spec fn Piece.keeps_loads(self, goal: Goal, shares: [i128]) -> Bool {
   level = @cut_at else return true
   goal is :all_layers
     or @span.is_balanced(level, shares, Limits { is_ceiling: true, is_floor: false })
 }
 
 // Whether the pending pieces go on from where this one stops, to the last node.
-spec fn Piece.rests_on(self, pending: [Piece], goal: Goal, shares: [Int]) -> Bool {
+spec fn Piece.rests_on(self, pending: [Piece], goal: Goal, shares: [i128]) -> Bool {
   opaque
   next = pending.last() else return every flag in @span.through.flags { flag }
   @borders(next)
@@ -108,8 +108,8 @@ proof fn pending_loads_are_kept(
   pending: [Piece],
   goal: Goal,
   cut: Span,
-  shares: [Int],
-  changed: [Int],
+  shares: [i128],
+  changed: [i128],
 ) {
   require piece.rests_on(pending, goal, shares), cut.has_changes(shares, changed)
   require cut.edges == piece.span.edges, cut.through.is_within(piece.span.through)
@@ -194,7 +194,7 @@ proof fn sparse_side_rests(
   sparse: Piece,
   pending: [Piece],
   goal: Goal,
-  shares: [Int],
+  shares: [i128],
 ) {
   require piece.rests_on(pending, goal, shares), sparse.cut_at is not none
   require sparse.span == Span { ..piece.span, before: sparse.span.before },

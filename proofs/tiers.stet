@@ -72,7 +72,7 @@ spec fn Findings.is_sound(self) -> Bool {
 }
 
 // Whether these shares only differ on a span's inner edges.
-spec fn Span.has_changes(self, shares: [Int], changed: [Int]) -> Bool {
+spec fn Span.has_changes(self, shares: [i128], changed: [i128]) -> Bool {
   shares.size == changed.size
     and every id in 0..shares.size { @is_inner(id) or shares[id] == changed[id] }
 }
