@@ -156,7 +156,6 @@ fn ends_of_arcs(node_count: Size, edges: [Edge]) -> List<Int> {
     ends[edge.b] += 1
   }
 
-  prove ends_below(edges, 0) == 0
   prove every node in 0..=node_count {
     ends_below(edges, node + 1) == ends_below(edges, node) + degree(edges, node)
   }
@@ -165,8 +164,6 @@ fn ends_of_arcs(node_count: Size, edges: [Edge]) -> List<Int> {
     invariant every each, end in ends {
       end == if each <= node { ends_below(edges, each + 1) } else { degree(edges, each) }
     }
-
-    invariant every end in ends { 0 <= end <= 2 * edges.size }
 
     ends[node + 1] += ends[node]
   }
@@ -183,8 +180,6 @@ fn Network.flow_along_forest(edit self) {
   claim never panics
 
   for down in reverse @spanning_forest() {
-    invariant @is_sound() and @has_links_of(old self) and @labels == old @labels
-
     proof arc_is_paired(self, down)
     Arc { target: child, opposite: up, share: parent_share } = @arcs[down]
     @push(child, up, @excess[child].clamp(-parent_share, @arcs[up].share))
@@ -247,15 +242,12 @@ fn Network.maximize_flow(edit self) {
     decreases (@headroom(), @height())
 
     spec unmeasured = self
-    proof progress_is_limited(self)
     var round = @start_round()
-    prove @is_flowing() and @bounds_labelings(@labels)
     if round.active.is_empty() { return }
 
     spec measured = self
     spec fresh = round
     proof labels_rise(unmeasured.labels, @labels, @cut_off)
-    prove @is_ahead_of(unmeasured) or @is_even_with(unmeasured)
     while round.work_left > 0 and round.active.pop_front() is some(node) {
       invariant @is_in_round(round) and @trial == old @trial
       invariant @is_ahead_of(measured) or (self == measured and identical(round, fresh))
@@ -280,10 +272,6 @@ fn Network.start_round(edit self) -> Round {
 
   var reached = List<Int>()
   for node, excess in @excess {
-    invariant every each in 0..node {
-      @labels[each] == if @excess[each] < 0 { 0 } else { @cut_off }
-    }
-
     invariant every each in reached { 0 <= each < node and @excess[each] < 0 }
     invariant every each in 0..node { @excess[each] >= 0 or reached.has(each) }
     invariant reached.size + @labels[..node].count(label => label == @cut_off) == node
@@ -295,16 +283,12 @@ fn Network.start_round(edit self) -> Round {
   var round = Round { next_arc: @first_arc, work_left: @arcs.size + @labels.size + 1 }, done = 0
   while reached.get(done) is some(node) {
     invariant @is_relabeled(before) and before.has_searched(@labels, reached, done)
-    invariant every each in round.active { @is_active(each) }
     invariant round.active.size > 0 or every at in 0..done { @excess[reached[at]] <= 0 }
     decreases @cut_off - done
 
     if @excess[node] > 0 { round.active.push_front(node) }
-    spec queued = reached
     for offset, arc in @arcs[@first_arc[node]..@first_arc[node + 1]] {
       invariant @is_relabeled(before) and before.has_searched(@labels, reached, done)
-      invariant queued.is_prefix_of(reached)
-      invariant every each in round.active { @is_active(each) }
       invariant every at in @first_arc[node]..@first_arc[node] + offset {
         @arcs[@arcs[at].opposite].share <= 0 or @labels[@arcs[at].target] <= @labels[node] + 1
       }
@@ -380,12 +364,7 @@ fn Network.relabel(edit self, node: Int, edit round: Round) {
 
   var label: Int = @cut_off
   arcs = @arcs[@first_arc[node]..@first_arc[node + 1]]
-  for offset, arc in arcs {
-    invariant @labels[node] < label <= @cut_off
-    invariant every at in @first_arc[node]..@first_arc[node] + offset {
-      @arcs[at].share <= 0 or label <= @labels[@arcs[at].target] + 1
-    }
-
+  for arc in arcs {
     if arc.share > 0 { label = min(label, @labels[arc.target] + 1) }
   }
 

@@ -148,7 +148,6 @@ fn Evidence.tier_weights(self, edges: [Edge]) -> List<Int> {
   for at, edge in edges {
     invariant every weight in weights { 0 <= weight <= edges[..at].sum(each => each.weight) }
 
-    prove edges[..at + 1].sum(each => each.weight) <= Int.max_value()
     weights[max(@tiers[edge.a], @tiers[edge.b])] += edge.weight
   }
 
@@ -186,7 +185,6 @@ fn Evidence.loads(self, edges: [Edge]) -> List<i128>? {
 
   var loads = List.filled(@tiers.size, i128(0))
   for at, edge in edges {
-    invariant @shares_fit(edges[..at]) and loads.size == @tiers.size
     invariant every node, load in loads { load == @load(edges[..at], node) }
     invariant every load in loads {
       0 <= load <= edges[..at].sum(each => each.weight) * Int.max_value()

@@ -43,8 +43,8 @@ proof fn is_lowest(numerator: Int, denominator: Int, divisor: Int, top: Int, bot
   common = top.gcd(bottom)
   larger = divisor * common
   prove top == top / common * common and bottom == bottom / common * common
-  prove numerator == top / common * larger and denominator == bottom / common * larger
-  prove 0 < larger <= denominator
   prove numerator % larger == 0 and denominator % larger == 0
+
+  // Every common divisor divides the greatest, so this one is no larger after all.
   prove divisor % larger == 0
 }

@@ -93,7 +93,6 @@ pub fn search(
     }
   }
 
-  proof { unfold found.is_underway(pending, goal) }
   if layers.first() is some(first) {
     share_forced_edges(edges, is_forced, first.density.denominator, edit evidence.shares)
   }
@@ -237,7 +236,6 @@ fn Piece.cut(self, candidate: Fraction, edit shares: List<i128>) -> List<Bool> {
 
   cut = minimum_cut(@own_weights, @edges, candidate)
   for at, id in @edge_ids {
-    invariant @span.has_changes(old shares, shares)
     invariant every each in 0..at { shares[@edge_ids[each]] == cut.shares[each] }
 
     shares[id] = cut.shares[at]
@@ -323,11 +321,7 @@ fn Piece.split_nodes(self, is_dense: [Bool], edit dense: Piece, edit sparse: Pie
 
   var positions = List<Int>()
   for at, node in @nodes {
-    invariant dense.has_nodes_of(self, at) and sparse.has_nodes_of(self, at)
     invariant positions.size == at and dense.nodes.size + sparse.nodes.size == at
-    invariant every each, position in positions {
-      is_placed(@nodes[each], position, is_dense[each], dense, sparse)
-    }
 
     edit side = if is_dense[at] { dense } else { sparse }
     positions.push(side.add_node(node, @own_weights[at]))

@@ -187,7 +187,6 @@ pub proof fn cut_is_best(trial: Trial, shares: [i128], dense: NodeSet, set: Node
   )
   prove ids.sum(at => trial.leak(shares, dense, at)) == 0
   prove every at in ids { trial.leak(shares, set, at) >= 0 }
-  prove ids.sum(at => trial.leak(shares, set, at)) >= 0
   if trial.gain(set) == trial.gain(dense) {
     prove every at in 0..trial.edges.size { trial.leak(shares, set, at) == 0 } by {
       terms_tie(ids.size, _ => 0, each => trial.leak(shares, set, each))
@@ -198,7 +197,6 @@ pub proof fn cut_is_best(trial: Trial, shares: [i128], dense: NodeSet, set: Node
       node => set.pick(node, trial.excess(shares, node)),
       node => dense.pick(node, trial.excess(shares, node)),
     )
-    prove trial.is_stuck(shares, set)
   }
 }
 
@@ -207,6 +205,5 @@ pub proof fn no_gain_leaves_no_excess(trial: Trial, shares: [i128], set: NodeSet
   claim every node in 0..set.flags.size { set.pick(node, trial.excess(shares, node)) == 0 }
 
   gain_is_excess_less_leaks(trial, shares, set)
-  prove range_list(0, trial.edges.size).sum(at => trial.leak(shares, set, at)) == 0
   terms_tie(set.flags.size, _ => 0, node => set.pick(node, trial.excess(shares, node)))
 }

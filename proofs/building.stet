@@ -96,8 +96,7 @@ proof fn next_positions_are_free(draft: Draft) {
   claim 0 <= draft.starts[edge.b] <= from_b < draft.starts[edge.b + 1] <= draft.arcs.size
   claim draft.edge_ids[from_a] < 0 and draft.edge_ids[from_b] < 0
 
-  prove draft.has_room() by { unfold draft.is_sound() }
-  unfold draft.has_room()
+  // Each is just below the arcs that its node has filled.
   position_is_free(draft, edge.a, from_a)
   position_is_free(draft, edge.b, from_b)
 }
@@ -106,10 +105,6 @@ proof fn position_is_free(draft: Draft, node: Int, at: Int) {
   require draft.is_sound(), draft.has_sizes(), 0 <= node < draft.first_arc.size
   require draft.starts[node] <= at < draft.first_arc[node]
   claim 0 <= at < draft.edge_ids.size and draft.edge_ids[at] < 0
-
-  unfold draft.is_sound()
-  unfold draft.has_room()
-  prove every other in 0..draft.first_arc.size { not draft.is_filled(other, at) }
 }
 
 proof fn edge_is_added(before: Draft, after: Draft, from_a: Int, from_b: Int) {
@@ -121,13 +116,9 @@ proof fn edge_is_added(before: Draft, after: Draft, from_a: Int, from_b: Int) {
   unfold before.is_sound()
   room_is_used(before, after)
 
-  prove every id, at in before.arcs_from_a { after.has_edge(id, at) } by {
-    prove before.has_edge(id, at)
-  }
+  prove every id, at in before.arcs_from_a { after.has_edge(id, at) }
 
   prove after.has_edge(before.arcs_from_a.size, from_a)
-  prove every at, id in after.edge_ids { id < 0 or is_end(after.arcs, after.arcs_from_a, id, at) }
-  unfold after.is_sound()
 }
 
 proof fn room_is_used(before: Draft, after: Draft) {
@@ -143,13 +134,7 @@ proof fn room_is_used(before: Draft, after: Draft) {
   claim after.has_room()
 
   edges = before.trial.edges
-  unfold before.has_room()
   prove edges[id..] == [edge] + edges[id + 1..]
-  prove every node, start in after.first_arc {
-    start == after.starts[node] + degree(edges[id + 1..], node)
-  }
-
-  unfold after.has_room()
 }
 
 spec fn halves(trial: Trial) -> List<Int> {
@@ -163,8 +148,6 @@ proof fn halves_have_room(trial: Trial, id: Int) {
     -Int.max_value() <= trial.excess_before(halves(trial), node, id) <= largest_amount()
   }
 
-  whole_is_bounded(trial, id)
-  prove trial.shares_fit(halves(trial))
   prove every node in 0..trial.own_weights.size {
     -Int.max_value() <= trial.excess_before(halves(trial), node, id) <= largest_amount()
   } by {
@@ -178,9 +161,4 @@ proof fn draft_is_finished(draft: Draft, network: Network) {
   require draft.arcs_from_a == network.arcs_from_a, draft.edge_ids == network.edge_ids
   claim network.is_linked() and network.shares() == halves(draft.trial)
   claim arcs_match(network.trial, network.arcs, network.arcs_from_a, network.edge_ids)
-
-  unfold draft.is_sound()
-  unfold draft.has_room()
-  prove every node, start in draft.first_arc { start == draft.starts[node] }
-  prove every at, id in draft.edge_ids { is_end(draft.arcs, draft.arcs_from_a, id, at) }
 }

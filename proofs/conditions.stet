@@ -88,6 +88,4 @@ proof fn one_listing(evidence: Evidence, tier: Int, nodes: [Int], others: [Int])
   require evidence.lists_tier(tier, nodes, evidence.tiers.size)
   require evidence.lists_tier(tier, others, evidence.tiers.size)
   claim nodes == others
-
-  same_members_sorted(nodes, others, (a, b) => a < b)
 }

@@ -66,11 +66,6 @@ proof fn neighbor_is_reached(network: Network, labels: [Int], reached: [Int], do
   require labels[arc.target] == network.cut_off, network.arcs[arc.opposite].share > 0
 
   claim network.has_searched(next, reached + [arc.target], done)
-
-  prove reached.size < labels.size
-  prove every node in reached { node != arc.target }
-  prove is_queue(next, reached + [arc.target])
-  prove network.bounds_labelings(next)
 }
 
 spec fn Network.is_active(self, node: Int) -> Bool {
@@ -88,9 +83,6 @@ proof fn flow_is_cut(network: Network) {
   trial = network.trial
   shares = network.shares()
   shares_fit(network)
-  unfold is_excess(trial, shares, network.excess)
-  unfold arcs_match(trial, network.arcs, network.arcs_from_a, network.edge_ids)
-  prove every node in 0..network.cut_off { trial.excess(shares, node) == network.excess[node] }
   prove every id in 0..trial.edges.size { trial.leak(shares, dense, id) == 0 } by {
     nothing_leaks(network, dense, id)
   }
@@ -106,21 +98,6 @@ proof fn nothing_leaks(network: Network, dense: NodeSet, id: Int) {
   require network.is_flowing(), network.has_gap(), 0 <= id < network.trial.edges.size
   require every node, label in network.labels { dense.has(node) == (label == network.cut_off) }
   claim network.trial.leak(network.shares(), dense, id) == 0
-
-  from_a = network.arcs_from_a[id]
-  prove is_pair(network.trial, network.arcs, network.edge_ids, id, from_a)
-  arc_is_paired(network, from_a)
-  Edge { a, b, .. } = network.trial.edges[id]
-  share = network.arcs[from_a].share
-  prove item(network.shares(), id) == share
-  prove 0 <= a < network.cut_off and 0 <= b < network.cut_off
-  prove share == 0 or network.labels[a] <= network.labels[b] + 1 by {
-    arc_is_level(network, a, from_a)
-  }
-
-  prove share == network.trial.whole(id) or network.labels[b] <= network.labels[a] + 1 by {
-    arc_is_level(network, b, network.arcs[from_a].opposite)
-  }
 }
 
 // It would be a labeling to cut off just this set, and the exact labels are at least as high.
@@ -130,12 +107,10 @@ proof fn stuck_is_cut_off(network: Network, set: NodeSet) {
   claim every node, label in network.labels { not set.has(node) or label >= network.cut_off }
 
   other = range_list(0, network.cut_off).map(node => set.pick(node, network.cut_off))
-  unfold is_excess(network.trial, network.shares(), network.excess)
   prove every at, arc in network.arcs {
     network.arcs[arc.opposite].share <= 0 or not set.has(arc.target) or set.has(network.source(at))
   } by {
     arc_is_paired(network, at)
-    prove network.trial.leak(network.shares(), set, network.edge_ids[at]) == 0
   }
 
   prove every node in 0..network.cut_off { network.is_level_at(other, node) } by {

@@ -60,8 +60,6 @@ proof fn lead_is_measured(piece: Piece, level: Fraction) {
   claim piece.lead(level) == piece.total() * level.denominator - level.numerator * piece.size()
 
   size_is_counted(piece)
-  unfold gain(piece.span.edges, level, piece.span.through)
-  unfold gain(piece.span.edges, level, piece.span.before)
 }
 
 proof fn nothing_weighs_nothing(piece: Piece) {
@@ -85,7 +83,6 @@ proof fn size_is_counted(piece: Piece) {
   claim piece.size()
     == span.through.count() - if piece.cut_at is none { 0 } else { span.before.count() }
 
-  piece_lists_its_span(piece)
   count_is_added(piece, span.through, NodeSet.filled(piece.nodes.size, true))
   if piece.cut_at is none {
     sum_by_position(
@@ -108,7 +105,6 @@ proof fn is_below_its_cut(piece: Piece, level: Fraction) {
     piece_lists_its_span(piece)
     prove piece.span.has(piece.nodes[0])
     unfold piece.span.is_below(above)
-    prove piece.span.allows(piece.span.through) and piece.lead(above) < 0
     lead_orders_levels(piece, level, above)
   }
 }
@@ -137,7 +133,6 @@ proof fn reaches_its_border(piece: Piece, next: Piece) {
   require piece.is_ready(), piece.borders(next)
   claim next.cut_at is some(level) and piece.lead(level) >= 0
 
-  piece_lists_its_span(piece)
   prove piece.span.allows(piece.span.before)
 }
 
@@ -164,13 +159,11 @@ proof fn boundary_is_best(
 
   dense = NodeSet { flags: is_dense }
   positions = NodeSet { flags: piece.nodes.map(node => set.has(node)) }
-  unfold piece.is_cut(level, shares, is_dense)
   piece_lists_its_span(piece)
   boundary_divides(piece, is_dense)
   gain_is_added(piece, level, best, dense)
   gain_is_added(piece, level, set, positions)
   cut_is_best(piece.trial(level), piece.shares(shares), dense, positions)
-  prove set.is_within(best) or not positions.is_within(dense)
 }
 
 proof fn gain_is_added(piece: Piece, level: Fraction, set: NodeSet, positions: NodeSet) {
@@ -234,17 +227,14 @@ proof fn sides_are_ready(
     boundary_is_best(piece, level, shares, is_dense, set)
   }
 
-  prove sparse.span.is_below(level) by { unfold sparse.span.is_below(level) }
-  prove dense.span.reaches(level) by { unfold dense.span.reaches(level) }
+  prove sparse.span.is_below(level)
+  prove dense.span.reaches(level)
   if piece.cut_at is some(above) {
-    prove dense.span.is_below(above) by {
-      unfold dense.span.is_below(above)
-      unfold piece.span.is_below(above)
-    }
+    prove dense.span.is_below(above) by { unfold piece.span.is_below(above) }
   }
 
-  prove dense.lead(level) > 0 by { prove piece.span.allows(piece.span.through) }
-  prove dense.counts_forced()
+  // The dense side gains more than the whole piece, which gains nothing, so it can't be empty.
+  prove dense.lead(level) > 0
   prove dense.size() > 0 by {
     lead_is_measured(dense, level)
     if dense.size() == 0 { nothing_weighs_nothing(dense) }

@@ -105,8 +105,6 @@ proof fn cut_in_span(piece: Piece, level: Fraction, shares: [i128], is_dense: [B
   boundary_divides(piece, is_dense)
   prove every at, id in piece.edge_ids { span.is_settled(level, shares, best, id) } by {
     prove piece.shares(shares)[at] == item(shares, id)
-    prove piece.trial(level).whole(at) == edge_at(span.edges, id).weight * level.denominator
-    prove piece.trial(level).leak(piece.shares(shares), NodeSet { flags: is_dense }, at) == 0
   }
 
   prove every at, node in piece.nodes {
@@ -143,8 +141,6 @@ proof fn sparse_side_is_balanced(piece: Piece, level: Fraction, shares: [i128], 
       id => piece.span.held(level, shares, node, id),
     )
   }
-
-  unfold sparse.is_balanced(level, shares, limits)
 }
 
 // If no load is below the piece's own density, none is above it.
@@ -159,7 +155,6 @@ proof fn layer_is_balanced(piece: Piece, level: Fraction, shares: [i128], is_den
 
   trial = piece.trial(level)
   all = NodeSet { flags: is_dense }
-  unfold piece.is_cut(level, shares, is_dense)
   piece_lists_its_span(piece)
   cut_in_span(piece, level, shares, is_dense)
   prove every at in 0..piece.nodes.size { all.has(at) }
@@ -174,6 +169,4 @@ proof fn layer_is_balanced(piece: Piece, level: Fraction, shares: [i128], is_den
   } by {
     load_in_piece(piece, level, shares, at)
   }
-
-  unfold piece.span.is_balanced(level, shares, limits)
 }

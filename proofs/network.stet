@@ -85,9 +85,6 @@ proof fn arc_is_paired(network: Network, at: Int) {
   claim is_pair(network.trial, network.arcs, network.edge_ids, id, network.arcs_from_a[id])
   claim network.arcs[arc.opposite].opposite == at and network.has_arc(network.source(at), at)
   claim network.trial.whole(id) <= largest_amount()
-
-  unfold arcs_match(network.trial, network.arcs, network.arcs_from_a, network.edge_ids)
-  whole_is_bounded(network.trial, id)
 }
 
 proof fn shares_fit(network: Network) {
@@ -105,7 +102,6 @@ proof fn push_has_room(network: Network, node: Int, at: Int) {
   claim every excess in network.excess { -Int.max_value() <= excess <= largest_amount() }
 
   arc_is_paired(network, at)
-  shares_fit(network)
   prove every each, excess in network.excess { -Int.max_value() <= excess <= largest_amount() } by {
     excess_is_bounded(network.trial, network.shares(), each, network.trial.edges.size)
   }
@@ -149,18 +145,12 @@ proof fn push_is_sound(before: Network, after: Network, node: Int, at: Int, amou
   trial = before.trial
   id = before.edge_ids[at]
   share = after.shares()[id]
-  unfold arcs_match(trial, before.arcs, before.arcs_from_a, before.edge_ids)
   prove every each, from_a in after.arcs_from_a {
     is_pair(trial, after.arcs, after.edge_ids, each, from_a)
-  } by {
-    prove is_pair(trial, before.arcs, before.edge_ids, each, from_a)
-    cases each == id
   }
 
-  prove arcs_match(trial, after.arcs, after.arcs_from_a, after.edge_ids)
   prove after.shares() == before.shares().with_item_at(id, share)
   prove every each, excess in after.excess { excess == trial.excess(after.shares(), each) } by {
     share_moves(trial, before.shares(), id, share, each)
-    prove before.excess[each] == trial.excess(before.shares(), each)
   }
 }

@@ -84,7 +84,6 @@ proof fn layer_is_densest(
   earlier = layers[..at]
   layer = layers[at]
   layers_are_tiers(evidence, edges, earlier)
-  prove evidence.is_tier(edges, at, layer)
 
   // The layer adds just its tier's edges, so its weight is right.
   prove every edge in edges {

@@ -96,7 +96,6 @@ proof fn boundary_divides(piece: Piece, is_dense: [Bool]) {
   claim every at, node in piece.nodes { piece.boundary(is_dense).has(node) == is_dense[at] }
 
   piece_lists_its_span(piece)
-  unfold piece.boundary(is_dense)
 }
 
 // A narrower span has some of the piece's nodes and edges.
@@ -109,7 +108,6 @@ proof fn side_is_part(piece: Piece, side: Span) {
     == range_list(0, side.edges.size).filter(id => side.is_inner(id))
 
   span = piece.span
-  unfold piece.is_sound()
   filter_narrows(span.node_count(), node => span.has(node), node => side.has(node))
   filter_narrows(span.edges.size, id => span.is_inner(id), id => side.is_inner(id))
 }
@@ -119,7 +117,6 @@ proof fn all_is_brought(piece: Piece, side: Span, node: Int) {
   require piece.span.allows(side.before), piece.span.allows(side.through), side.has(node)
   claim side.own_weight(node) == piece.brought(side, node, piece.edge_ids.size)
 
-  unfold piece.is_sound()
   side_owns_more(piece.span, side, node, side.edges.size)
 }
 
@@ -134,12 +131,9 @@ proof fn side_is_sound(piece: Piece, side: Piece) {
   claim side.is_sound()
 
   side_is_part(piece, span)
-  prove span.is_valid() by { unfold piece.is_sound() }
   prove every at, weight in side.own_weights { weight == span.own_weight(side.nodes[at]) } by {
     all_is_brought(piece, span, side.nodes[at])
   }
-
-  unfold side.is_sound()
 }
 
 proof fn side_owns_more(span: Span, side: Span, node: Int, end: Int) {
@@ -193,8 +187,6 @@ proof fn own_weight_fits(piece: Piece, side: Span, node: Int, end: Int) {
   if side.has(node) { all_is_brought(piece, side, node) }
   prove piece.span.is_valid()
   prove every id in piece.edge_ids { side.owned(node, id) >= 0 }
-  prove piece.edge_ids[..end].sum(id => side.owned(node, id))
-    <= piece.edge_ids.sum(id => side.owned(node, id))
   parts_are_light(piece.span.node_count(), side.edges, side.edges.size, id => side.owned(node, id))
 }
 
@@ -218,11 +210,6 @@ proof fn side_takes_edge(whole: Piece, at: Int, moved: Edge, before: Piece, afte
   }
 
   claim after.has_edges_of(whole, at + 1)
-
-  unfold before.has_edges_of(whole, at)
-  prove whole.edge_ids[..at + 1] == whole.edge_ids[..at] + [id]
-  prove after.edges_match()
-  unfold after.has_edges_of(whole, at + 1)
 }
 
 spec fn is_placed(node: Int, position: Int, is_dense: Bool, dense: Piece, sparse: Piece) -> Bool {
@@ -255,7 +242,6 @@ proof fn edge_is_divided(piece: Piece, is_dense: [Bool], at: Int) {
   claim lower.owner(id) < 0
     or piece.brought(lower, lower.owner(id), at) + edge.weight <= Int.max_value()
 
-  piece_lists_its_span(piece)
   boundary_divides(piece, is_dense)
   own_weight_fits(piece, lower, lower.owner(id), at + 1)
 }
@@ -290,7 +276,6 @@ proof fn count_is_added(piece: Piece, set: NodeSet, positions: NodeSet) {
   claim positions.count() == set.count() - piece.span.before.count()
 
   span = piece.span
-  unfold piece.is_sound()
   sum_by_position(
     piece.nodes,
     span.node_count(),
@@ -325,7 +310,6 @@ proof fn inner_weights_are_added(piece: Piece, set: NodeSet, positions: NodeSet)
   claim range_list(0, piece.edges.size).sum(at => positions.weight_of(edge_at(piece.edges, at)))
     == range_list(0, span.edges.size).sum(id => span.inner_weight(set, id))
 
-  unfold piece.is_sound()
   sum_by_position(
     piece.edge_ids,
     span.edges.size,
@@ -413,10 +397,7 @@ proof fn piece_is_light(piece: Piece) {
   all = NodeSet.filled(piece.nodes.size, true)
   weight_is_added(piece, Fraction { numerator: 0, denominator: 1 }, span.through, all)
   weight_is_in_range(span.node_count(), span.edges, span.before)
-  weight_is_in_range(span.node_count(), span.edges, span.through)
   prove every node in piece.nodes { span.own_weight(node) >= 0 }
   prove range_list(0, piece.own_weights.size).sum(at => all.pick(at, item(piece.own_weights, at)))
     == piece.own_weights.sum()
-  prove range_list(0, piece.edges.size).sum(at => all.weight_of(edge_at(piece.edges, at)))
-    == piece.edges.sum(edge => edge.weight)
 }

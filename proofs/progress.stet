@@ -39,8 +39,6 @@ spec fn Network.is_in_round(self, round: Round) -> Bool {
 proof fn progress_is_limited(network: Network) {
   require network.has_sizes(), network.labels_fit(network.labels)
   claim network.headroom() >= 0 and network.height() >= 0
-
-  prove every node in 0..network.cut_off { network.height_of(node) >= 0 }
 }
 
 proof fn labels_rise(lower: [Int], higher: [Int], limit: Int) {
@@ -60,7 +58,6 @@ proof fn arc_is_level(network: Network, node: Int, at: Int) {
   claim arc.share == 0 or network.labels[node] <= network.labels[arc.target] + 1
 
   arc_is_paired(network, at)
-  prove network.is_level_at(network.labels, arc.target)
 }
 
 proof fn push_is_downhill(
@@ -83,9 +80,7 @@ proof fn push_is_downhill(
     push_is_level(before, after, node, at, amount, each)
   }
 
-  prove every each in 0..after.cut_off { after.is_blocked(each, round.next_arc[each]) } by {
-    prove before.is_blocked(each, round.next_arc[each])
-  }
+  prove every each in 0..after.cut_off { after.is_blocked(each, round.next_arc[each]) }
 
   height_moves(before, after, node, before.arcs[at].target, amount, before.cut_off)
 }
@@ -106,11 +101,8 @@ proof fn push_is_level(
   prove every each in before.first_arc[node]..before.first_arc[node + 1] {
     each == at or before.arcs[each].opposite != before.arcs[at].opposite
   } by {
-    arc_is_paired(before, each)
     arc_is_paired(before, at)
   }
-
-  prove node == from or not before.has_arc(node, at)
 }
 
 proof fn height_moves(before: Network, after: Network, from: Int, to: Int, amount: Int, end: Int) {
@@ -140,7 +132,6 @@ proof fn relabel_is_level(before: Network, after: Network, node: Int, label: Int
   claim after.is_flowing()
 
   prove every each in 0..after.cut_off { after.is_level_at(after.labels, each) } by {
-    prove before.is_level_at(before.labels, each)
     prove every at in before.first_arc[each]..before.first_arc[each + 1] {
       before.source(at) == each
     } by {

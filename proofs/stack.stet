@@ -86,10 +86,6 @@ proof fn search_starts(found: Findings, pending: [Piece], goal: Goal) {
   }
 
   claim found.is_underway(pending, goal)
-
-  prove found.is_sound() by { unfold found.is_sound() }
-
-  unfold found.is_underway(pending, goal)
 }
 
 proof fn piece_is_next(found: Findings, piece: Piece, pending: [Piece], goal: Goal) {
@@ -98,9 +94,6 @@ proof fn piece_is_next(found: Findings, piece: Piece, pending: [Piece], goal: Go
   claim piece.span.edges.size == found.evidence.shares.size
     and piece.span.node_count() == found.evidence.tiers.size
   claim every node in piece.nodes { 0 <= node < found.evidence.tiers.size }
-
-  unfold found.is_underway(pending + [piece], goal)
-  piece_lists_its_span(piece)
 }
 
 proof fn pending_loads_are_kept(
@@ -115,10 +108,7 @@ proof fn pending_loads_are_kept(
   require cut.edges == piece.span.edges, cut.through.is_within(piece.span.through)
   claim piece.rests_on(pending, goal, changed)
 
-  unfold piece.rests_on(pending, goal, shares)
-  unfold piece.rests_on(pending, goal, changed)
   if pending.last() is some(next) {
-    prove next.span.is_valid() by { piece_lists_its_span(next) }
     pending_loads_are_kept(next, pending[..pending.size - 1], goal, cut, shares, changed)
     if goal is :first_layer and next.cut_at is some(level) {
       other_shares_are_ignored(next.span, level, shares, changed, Limits {
@@ -147,11 +137,9 @@ proof fn piece_is_cut(
   spec after = Findings { ..found, evidence }
   claim after.has_cut(piece, pending, goal, level, is_dense)
 
-  prove found.is_at(piece, pending, goal) by { unfold found.is_underway(pending + [piece], goal) }
   lead_is_measured(piece, level)
   later_shares_are_ignored(found, piece.span, evidence)
   pending_loads_are_kept(piece, pending, goal, piece.span, found.evidence.shares, evidence.shares)
-  unfold after.has_cut(piece, pending, goal, level, is_dense)
 }
 
 proof fn piece_is_split(
@@ -170,23 +158,14 @@ proof fn piece_is_split(
   claim steps_left(pending + [sparse] + [dense]) < steps_left(pending + [piece])
 
   shares = found.evidence.shares
-  unfold found.has_cut(piece, pending, goal, level, is_dense)
   sides_are_ready(piece, level, shares, is_dense, dense, sparse)
   prove sparse.keeps_loads(goal, shares) by {
     sparse_side_is_balanced(piece, level, shares, is_dense)
   }
 
   prove sparse.rests_on(pending, goal, shares) by {
-    boundary_divides(piece, is_dense)
     sparse_side_rests(piece, sparse, pending, goal, shares)
   }
-
-  prove dense.rests_on(pending + [sparse], goal, shares) by {
-    unfold dense.rests_on(pending + [sparse], goal, shares)
-  }
-
-  prove found.is_at(dense, pending + [sparse], goal)
-  unfold found.is_underway(pending + [sparse] + [dense], goal)
 }
 
 proof fn sparse_side_rests(
@@ -201,13 +180,8 @@ proof fn sparse_side_rests(
     piece.span.allows(sparse.span.before)
   claim sparse.rests_on(pending, goal, shares)
 
-  unfold piece.rests_on(pending, goal, shares)
-  unfold sparse.rests_on(pending, goal, shares)
   if pending.last() is some(next) and next.cut_at is some(level) {
-    prove sparse.span.reaches(level) by {
-      unfold piece.span.reaches(level)
-      unfold sparse.span.reaches(level)
-    }
+    prove sparse.span.reaches(level) by { unfold piece.span.reaches(level) }
   }
 }
 
@@ -232,15 +206,10 @@ proof fn piece_is_layer(
   unfold found.has_cut(piece, pending, goal, level, is_dense)
   prove piece.span.is_layer(layer, level, found.spans.size == 0) by {
     lead_is_measured(piece, level)
-    unfold piece.span.is_layer(layer, level, found.spans.size == 0)
   }
 
-  prove piece.span.is_valid() by { piece_lists_its_span(piece) }
   layer_is_balanced(piece, level, found.evidence.shares, is_dense)
   is_below_its_cut(piece, level)
-  if found.evidence.levels.last() is some(above) and piece.cut_at is some(between) {
-    order_carries(level, between, above)
-  }
 
   tier_is_added(found, after, piece, layer.nodes, level)
   if pending.last() is some(next) and next.cut_at is some(below) {
@@ -248,13 +217,6 @@ proof fn piece_is_layer(
     reaches_its_border(piece, next)
     lead_orders_levels(piece, below, level)
   }
-
-  search_goes_on(after, piece, pending, goal, level)
-}
-
-proof fn order_carries(lower: Fraction, between: Fraction, higher: Fraction) {
-  require lower.is_below(between), not higher.is_below(between)
-  claim lower.is_below(higher)
 }
 
 proof fn piece_is_skipped(
@@ -269,39 +231,13 @@ proof fn piece_is_skipped(
   claim after.is_underway(pending, :first_layer)
 
   prove found.is_at(piece, pending, :first_layer)
-      and piece.keeps_loads(:first_layer, found.evidence.shares) by {
-    unfold found.is_underway(pending + [piece], :first_layer)
-  }
+    and piece.keeps_loads(:first_layer, found.evidence.shares)
 
   prove piece.span.is_valid() and piece.is_listed_by(piece.nodes) by { piece_lists_its_span(piece) }
 
   tier_is_added(found, after, piece, piece.nodes, level)
   if pending.last() is some(next) and next.cut_at is some(below) {
-    unfold piece.rests_on(pending, :first_layer, found.evidence.shares)
     reaches_its_border(piece, next)
     is_below_its_cut(piece, below)
   }
-
-  search_goes_on(after, piece, pending, :first_layer, level)
-}
-
-proof fn search_goes_on(
-  found: Findings,
-  piece: Piece,
-  pending: [Piece],
-  goal: Goal,
-  level: Fraction,
-) {
-  require found.follows(goal), piece.rests_on(pending, goal, found.evidence.shares)
-  require piece.span.edges == found.edges, piece.span.node_count() == found.node_count()
-  require every node, tier in found.evidence.tiers { piece.span.through.has(node) == (tier >= 0) }
-  require found.evidence.levels.last() == level
-  require if pending.last() is some(next) and next.cut_at is some(below) {
-    may_follow(below, level, goal)
-  }
-
-  claim found.is_underway(pending, goal)
-
-  unfold piece.rests_on(pending, goal, found.evidence.shares)
-  unfold found.is_underway(pending, goal)
 }

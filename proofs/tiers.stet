@@ -87,7 +87,6 @@ proof fn later_shares_are_ignored(found: Findings, next: Span, evidence: Evidenc
 
   unfold found.is_sound()
   prove every at, span in found.spans { after.has_tier(at, span) } by {
-    unfold found.has_tier(at, span)
     other_shares_are_ignored(
       span,
       evidence.levels[at],
@@ -95,10 +94,7 @@ proof fn later_shares_are_ignored(found: Findings, next: Span, evidence: Evidenc
       evidence.shares,
       found.limits(at),
     )
-    unfold after.has_tier(at, span)
   }
-
-  unfold after.is_sound()
 }
 
 // Whether a node is one of the piece's, counting any forced ones.
@@ -163,16 +159,10 @@ proof fn tier_is_added(
   claim after.is_sound()
   claim every node, tier in after.evidence.tiers { span.through.has(node) == (tier >= 0) }
 
-  unfold found.is_sound()
   prove after.has_sizes()
   prove every at, each in found.spans { after.has_tier(at, each) } by {
     unfold found.has_tier(at, each)
-    prove after.limits(at) == found.limits(at)
-    unfold after.has_tier(at, each)
   }
-
-  prove after.has_tier(count, span) by { unfold after.has_tier(count, span) }
-  unfold after.is_sound()
 }
 
 // Whether this is the finished evidence, in which an edge's `a` holds it all if its `b` is forced.
@@ -193,7 +183,6 @@ proof fn findings_pass(found: Findings, evidence: Evidence, forced: [Int]) {
   require found.is_finished_as(evidence), found.forced.is_set_of(forced)
   claim evidence.supports(found.edges, forced, found.layers)
 
-  unfold found.is_sound()
   prove every id, edge in found.edges { 0 <= evidence.share(id, edge) <= evidence.whole(edge) } by {
     share_fits(found, evidence, id)
   }
@@ -237,12 +226,9 @@ proof fn load_is_limited(found: Findings, evidence: Evidence, node: Int) {
 
   if not found.forced.has(node) {
     span = found.spans[tier]
-    unfold found.is_sound()
     loads_agree(found, evidence, span, node, found.edges.size)
-    unfold found.has_tier(tier, span)
     prove span.has(node)
       and evidence.load(found.edges, node) == span.load(level, found.evidence.shares, node)
-    unfold span.is_balanced(level, found.evidence.shares, found.limits(tier))
   }
 }
 
@@ -267,12 +253,6 @@ proof fn held_agrees(found: Findings, evidence: Evidence, span: Span, node: Int,
   spec level = evidence.levels[evidence.tiers[node]]
   claim evidence.held(id, found.edges[id], node)
     == span.held(level, found.evidence.shares, node, id)
-
-  prove not found.is_unseen(found.edges[id]) or found.evidence.shares[id] == 0 by {
-    unfold found.is_sound()
-  }
-
-  unfold found.has_tier(evidence.tiers[node], span)
 }
 
 proof fn layer_is_tier(found: Findings, evidence: Evidence, tier: Int) {
@@ -280,9 +260,7 @@ proof fn layer_is_tier(found: Findings, evidence: Evidence, tier: Int) {
   claim evidence.is_tier(found.edges, tier, found.layers[tier])
 
   span = found.spans[tier]
-  unfold found.is_sound()
   unfold found.has_tier(tier, span)
-  unfold span.is_layer(found.layers[tier], evidence.levels[tier], tier == 0)
   weights_agree(evidence, span, tier, span.edges.size)
 }
 
