@@ -10,7 +10,7 @@
 3. When several sets tie for densest, I get their union.
 4. Each later layer is the densest part of what was left, with ties united in the same way.
 5. Every node is in exactly one layer, and the layers' densities strictly fall.
-6. A valid graph is never refused, and an invalid one never gets an answer.
+6. A valid graph always gets an answer, with no refusal, panic or hang, and an invalid one never does.
 7. A refusal names a fault that my input really has.
 
 ## Other rules

@@ -39,16 +39,30 @@ A `Layer` has its `nodes` in ascending order, its `weight`, which includes its e
 Nodes are numbered from 0. Edges are undirected, repeated ones add up, and one from a node to itself counts once. Both calls fail with a `Problem` if a node isn't in the graph, a weight is negative, or the weights add up to more than 2^63 - 1. `find` also fails on a graph with no nodes.
 
 ## What you can rely on
-**These rules are checked on every call.** The search hands over its flows as evidence, and a check reads them in linear time. It's proved that any answer which passes that check obeys the rules, so a bug in the search would end in a panic or a hang, and not in a wrong answer.
+**These rules are proved,** for `find` and `layers` on every input.
+- A valid graph gets an answer: the call ends, and doesn't panic or overflow.
+- A call fails only for the reasons above, and such input never gets an answer. The `Problem` names a fault that the input really has, and it's the first in the order that NOTES.md gives.
 - The first layer has every forced node, and no set that has them all is denser.
 - Each later layer is the densest set of the nodes that were left, counting its edges to the earlier layers.
 - Any set that ties with a layer is part of it.
 - Each layer's weight is right, and its density is exactly that weight divided by its size.
 - `layers` puts every node in exactly one layer, and the densities strictly fall, with or without forced nodes.
 
-It's also proved that a call fails only for the reasons above, and that such input never gets an answer. The claims are in densest.stet, and their terms are defined in layer.stet and input.stet.
+The proofs don't say how long a call takes or how much memory it needs, so a graph that's too large can still run the program out of memory. Each answer is also checked as it's made, in linear time, against the flows that the search leaves. That check is proved to pass.
 
-**It's only tested** that the search finishes and passes the check. The tests compare it with trying every set, on all simple graphs of five nodes and on random weighted ones of up to nine, and run it on eleven shapes of graph with up to 50,000 nodes. That a fraction is in lowest terms is checked when it's made.
+**These are only tested:** the wording of each `Problem`, how a `Fraction` is printed or turned into a float, and that paths and trees are fast. For that, six shapes of 500,000 nodes each get 10 s of processor time. No test limits the time of other graphs.
+
+The tests also compare the package with trying every set, on all simple graphs of five nodes and on random weighted ones of up to nine. They run it on eleven shapes of 50,000 nodes, with and without forced nodes, and with weights that add up to exactly the limit.
+
+`stet add` proves the package again on your machine, which takes about half a minute the first time. It still counts 3 guards and 6 loops as unproved, and says that claims may rule those out. To use the claims that do, write `claim never panics` and `claim terminates` on your function that calls the package. A program that says `must not panic` or `must terminate` can't use it yet.
+
+| To read | See |
+|-|-|
+| The claims, and the terms that they use | densest.stet, layer.stet and input.stet |
+| Why an answer that passes the check is right | evidence.stet and its parts in proofs/ |
+| Why the flow ends in a minimum cut | cut.stet, its parts and trial.stet |
+| Why the search ends and passes the check | search.stet and its parts |
+| A file's code without its proofs | `stet doc FILE --code` |
 
 ## Speed
 bench/main.stet gave these times on one core, for a million nodes. Its memory peaked at 850 MB.

@@ -124,7 +124,7 @@ type Piece {
   edges: List<Edge> = [],
   // Where each of those edges is in the caller's list.
   edge_ids: List<Int> = [],
-  // For the sparse side of a cut, the candidate that it fell short of.
+  // The last candidate that these nodes fell short of. The densest piece has none.
   cut_at: Fraction? = none,
   // Only the densest piece has these. They count toward its density, but they aren't in `nodes`, so
   // no cut can remove them.
@@ -246,7 +246,8 @@ fn Piece.cut(self, candidate: Fraction, edit shares: List<i128>) -> List<Bool> {
 }
 
 // Returns the dense side and the sparse one. An edge between them counts for its sparse end, since
-// the dense end will have been taken by then.
+// the dense end will have been taken by then. `cut_at` is the candidate that was tested, if one
+// was.
 fn Piece.split(self, is_dense: [Bool], cut_at: Fraction? = none) -> (Piece, Piece) {
   spec upper = Span { ..@span, through: @boundary(is_dense) }
   spec lower = Span { ..@span, before: @boundary(is_dense) }
