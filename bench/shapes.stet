@@ -14,6 +14,11 @@ pub type Shape =
   | noisy_path
   | rising_path
   | star
+  | two_way_path
+  | path_with_zeros
+  | path_with_shortcuts
+  | ladder
+  | fan
 
 // Returns the edges of a graph of `node_count` nodes.
 pub fn Shape.edges(self, node_count: Size) -> List<Edge> {
@@ -42,12 +47,39 @@ pub fn Shape.edges(self, node_count: Size) -> List<Edge> {
       :tree => edges.push(Edge { a, b: rng.below(a) })
       :deep_tree => edges.push(Edge { a, b: max(0, a - 1 - rng.below(3)) })
       :ribbon => for _ in 0..3 { edges.push(Edge { a, b: max(0, a - 1 - rng.below(9)) }) }
-      :noisy_path => edges.push(Edge { a, b: a - 1, weight: 1_000_000 + rng.below(100) })
+      :noisy_path => edges.push(Edge { a, b: a - 1, weight: nearly_even(edit rng) })
       :path => edges.push(Edge { a, b: a - 1 })
       :rising_path => edges.push(Edge { a, b: a - 1, weight: a })
       :star => edges.push(Edge { a, b: 0 })
+      :two_way_path => {
+        weight = nearly_even(edit rng)
+        edges.extend([Edge { a, b: a - 1, weight }, Edge { a: a - 1, b: a, weight }])
+      }
+      :path_with_zeros => {
+        edges.push(Edge { a, b: a - 1, weight: nearly_even(edit rng) })
+        edges.push(Edge { a, b: 0, weight: 0 })
+      }
+      :path_with_shortcuts => {
+        edges.push(Edge { a, b: a - 1, weight: nearly_even(edit rng) })
+        edges.push(Edge { a, b: rng.below(node_count) })
+      }
+      :ladder => {
+        if a % 2 == 1 {
+          edges.push(Edge { a, b: a - 1, weight: nearly_even(edit rng) })
+        }
+
+        if a >= 2 {
+          edges.push(Edge { a, b: a - 2, weight: nearly_even(edit rng) })
+        }
+      }
+      :fan => {
+        edges.push(Edge { a, b: a - 1, weight: nearly_even(edit rng) })
+        if a >= 2 { edges.push(Edge { a, b: 0, weight: nearly_even(edit rng) }) }
+      }
     }
   }
 
   edges
 }
+
+fn nearly_even(edit rng: random.Rng) -> Int { 1_000_000 + rng.below(100) }
