@@ -68,10 +68,12 @@ type Round {
   // The nodes that have an excess to push. They take turns, since always choosing the highest label
   // was over ten times slower on long, thin graphs.
   active: Deque<Int> = Deque(),
-  // Labels drift below the true distances, so they're measured again after about as much work as
-  // measuring them takes.
+  // Labels drift below the true distances, so they're measured again after about twice the work
+  // that measuring them takes. Each arc that's looked at counts, whether to push or to relabel.
   work_left: Size,
 }
+
+fn Round.spend(edit self, work: Size) { @work_left = max(@work_left - work, 0) }
 
 fn Network.new(own_weights: [Int], edges: [Edge], candidate: Fraction) -> Network {
   spec trial = Trial { own_weights, edges, candidate }
@@ -280,7 +282,8 @@ fn Network.start_round(edit self) -> Round {
     if excess < 0 { reached.push(node) }
   }
 
-  var round = Round { next_arc: @first_arc, work_left: @arcs.size + @labels.size + 1 }, done = 0
+  var round = Round { next_arc: @first_arc, work_left: 2 * (@arcs.size + @labels.size) + 1 }
+  var done = 0
   while reached.get(done) is some(node) {
     invariant @is_relabeled(before) and before.has_searched(@labels, reached, done)
     invariant round.active.size > 0 or every at in 0..done { @excess[reached[at]] <= 0 }
@@ -335,6 +338,7 @@ fn Network.discharge(edit self, node: Int, edit round: Round) {
       invariant @labels[node] == lower + 1 and @is_blocked(node, at)
 
       proof arc_is_level(self, node, at)
+      round.spend(1)
       arc = @arcs[at]
       if arc.share == 0 or @labels[arc.target] != lower { continue }
       amount = min(@excess[node], arc.share)
@@ -371,5 +375,5 @@ fn Network.relabel(edit self, node: Int, edit round: Round) {
   @labels[node] = label
   proof relabel_is_level(old self, self, node, label)
   round.next_arc[node] = @first_arc[node]
-  round.work_left = max(round.work_left - arcs.size - 1, 0)
+  round.spend(arcs.size + 1)
 }

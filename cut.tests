@@ -66,3 +66,21 @@ test "on a forest, the head start leaves nothing to push" (seed: u64) {
   network.flow_along_forest()
   expect network.start_round().active.is_empty()
 }
+
+// Returns a path whose nodes each have 1 too much, except the last, which has room for it all.
+fn crowded_path(node_count: Size) -> Network {
+  edges = List<Edge>.filled_by(node_count - 1, a => Edge { a, b: a + 1, weight: 2 * node_count })
+  var own_weights = List.filled(node_count, 1)
+  own_weights[0] += node_count
+  own_weights[node_count - 1] = 0
+  Network(own_weights, edges, Fraction(2 * node_count, 1))
+}
+
+test "a push uses up some of the round's work, though no label changes" {
+  var network = crowded_path(10)
+  var round = network.start_round()
+  (labels, work_left) = (network.labels, round.work_left)
+  network.discharge(0, edit round)
+  expect network.excess[0] == 0 and network.labels == labels
+  expect round.work_left < work_left
+}
