@@ -4,10 +4,11 @@
 // flows from nodes whose load is above the candidate to those whose load is below it. Once no more
 // can flow, the nodes that have no way to pass any on are the dense side of a minimum cut.
 //
-// The flow is found by push-relabel. The graph library's max_flow won't do, since its capacities
-// are u32s, and these are weights times the candidate's denominator.
+// The flow is found by push-relabel, with help from sweep.stet where that's slow. The graph
+// library's max_flow won't do, since its capacities are u32s, and these are weights times the
+// candidate's denominator.
 
-part proofs/building, proofs/labels, proofs/network, proofs/progress
+part sweep, proofs/building, proofs/labels, proofs/network, proofs/progress
 
 import ./fraction { Fraction }
 import ./input { Edge, is_graph }
@@ -182,9 +183,8 @@ fn Network.flow_along_forest(edit self) {
   claim never panics
 
   for down in reverse @spanning_forest() {
-    proof arc_is_paired(self, down)
-    Arc { target: child, opposite: up, share: parent_share } = @arcs[down]
-    @push(child, up, @excess[child].clamp(-parent_share, @arcs[up].share))
+    Arc { target: child, opposite: up, .. } = @arcs[down]
+    @settle(child, up)
   }
 }
 
@@ -215,6 +215,17 @@ fn Network.spanning_forest(self) -> List<Int> {
   forest
 }
 
+// Passes a node's excess or its room along one of its arcs, as far as the edge allows.
+fn Network.settle(edit self, node: Int, at: Int) {
+  proved require @is_sound(), @has_arc(node, at)
+  claim @is_sound() and @has_links_of(old self) and @labels == old @labels
+  claim never panics
+
+  proof push_has_room(self, node, at)
+  Arc { opposite, share, .. } = @arcs[at]
+  @push(node, at, @excess[node].clamp(-@arcs[opposite].share, share))
+}
+
 // Moves weight from a node along one of its arcs, or back if the amount is negative.
 fn Network.push(edit self, node: Int, at: Int, amount: i128) {
   proved require @is_sound(), @has_arc(node, at)
@@ -231,6 +242,9 @@ fn Network.push(edit self, node: Int, at: Int, amount: i128) {
   proof push_is_sound(old self, self, node, at, amount)
 }
 
+// Most cuts are finished by then, and so don't pay for any.
+const rounds_before_sweeps = 8
+
 // Moves weight until every node with an excess is cut off. It leaves the labels exact.
 fn Network.maximize_flow(edit self) {
   proved require @is_flowing()
@@ -239,9 +253,10 @@ fn Network.maximize_flow(edit self) {
   claim never panics
   claim terminates
 
+  var rounds = 0, sweeps_due = rounds_before_sweeps
   loop {
     invariant @is_flowing() and @trial == old @trial
-    decreases (@headroom(), @height())
+    decreases (@cut_off - rounds, @headroom(), @height())
 
     spec unmeasured = self
     var round = @start_round()
@@ -257,6 +272,15 @@ fn Network.maximize_flow(edit self) {
 
       proof progress_is_limited(self)
       @discharge(node, edit round)
+    }
+
+    // Rounds are slow on long graphs and sweeps on wide ones, so they take turns that double in
+    // length. Only rounds are sure to finish, so sweeps stop once there's been a round per node.
+    if rounds >= @cut_off { continue }
+    rounds += 1
+    if rounds == sweeps_due {
+      @sweep_back_and_forth(rounds)
+      sweeps_due = 2 * rounds
     }
   }
 }

@@ -84,3 +84,30 @@ test "a push uses up some of the round's work, though no label changes" {
   expect network.excess[0] == 0 and network.labels == labels
   expect round.work_left < work_left
 }
+
+test "a sweep's order follows wide edges ahead of short routes" {
+  edges = [
+    Edge { a: 0, b: 3, weight: 2 },
+    Edge { a: 0, b: 1, weight: 100 },
+    Edge { a: 1, b: 2, weight: 100 },
+    Edge { a: 2, b: 3, weight: 100 },
+    Edge { a: 0, b: 4, weight: 0 },
+  ]
+
+  // Only node 0 has room, and only node 3 has an excess.
+  network = Network([0, 0, 0, 98, 100], edges, Fraction(100, 1))
+  expect network.widest_first(:excess) == [0, 1, 2, 3]
+  expect network.widest_first(:room) == [3, 2, 1, 0]
+}
+
+test "one sweep finishes a long path, whichever it carries" {
+  var network = crowded_path(1000)
+  expect network.sweep(each(Cargo.all))
+  expect network.excess.all(excess => excess <= 0)
+  expect not network.sweep(:excess) and not network.sweep(:room)
+}
+
+test "bits are counted in both halves of an i128" {
+  most = i128(u64.max_value())
+  expect [i128(0), 1, most, most + 1, i128.max_value()].map(bit_count) == [0, 1, 64, 65, most_bits]
+}
