@@ -3,6 +3,7 @@
 ## Open questions about the spec
 - **Can a weight be negative?** "Whole number" is read as 0 or more, and a negative weight is refused. With negative weights the problem is NP-hard, and a minimum cut can't solve it.
 - **What do forced nodes do to the layers?** They all go in the first layer, which is the densest set that has them, and they count toward its size. The spec promises full coverage and falling densities only without forced nodes, but on this reading both hold with them too.
+- **Should a very large graph be refused?** The spec gives no limit, so none is set, and a graph that doesn't fit in memory stops the program. The alternative is a limit that the caller passes, with a `Problem` for going over it.
 
 ## Rules that must always hold
 1. No set that has my forced nodes is denser than the one that I'm given, and that one has them all.

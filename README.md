@@ -48,13 +48,13 @@ Nodes are numbered from 0. Edges are undirected, repeated ones add up, and one f
 - Each layer's weight is right, and its density is exactly that weight divided by its size.
 - `layers` puts every node in exactly one layer, and the densities strictly fall, with or without forced nodes.
 
-The proofs don't say how long a call takes or how much memory it needs, so a graph that's too large can still run the program out of memory. Each answer is also checked as it's made, in linear time, against the flows that the search leaves. That check is proved to pass.
+The proofs don't say how long a call takes or how much memory it needs. A graph that's too large for memory stops the program, and doesn't give a `Problem`. Each node takes about 70 bytes even if it has no edges, so number your nodes without large gaps, as the demo does. Each answer is also checked as it's made, in linear time, against the flows that the search leaves. That check is proved to pass.
 
-**These are only tested:** the wording of each `Problem`, how a `Fraction` is printed or turned into a float, and that paths and trees are fast. For that, six shapes of 500,000 nodes each get 10 s of processor time. No test limits the time of other graphs.
+**These are only tested:** the wording of each `Problem`, how a `Fraction` is printed or turned into a float, and speed. There are limits on processor time for six paths and trees of 500,000 nodes, five long graphs with cycles of 200,000, and sixteen random patterns of 150,000. Other graphs may be slower.
 
-The tests also compare the package with trying every set, on all simple graphs of five nodes and on random weighted ones of up to nine. They run it on eleven shapes of 50,000 nodes, with and without forced nodes, and with weights that add up to exactly the limit.
+The tests also compare the package with trying every set, on all simple graphs of five nodes and on random weighted ones of up to nine. They run it on sixteen shapes of 50,000 nodes, with and without forced nodes, and with weights that add up to exactly the limit.
 
-`stet add` proves the package again on your machine, which takes about half a minute the first time. It still counts 3 guards and 6 loops as unproved, and says that claims may rule those out. To use the claims that do, write `claim never panics` and `claim terminates` on your function that calls the package. A program that says `must not panic` or `must terminate` can't use it yet.
+`stet add` takes about half a minute the first time. It proves only some of the claims again on your machine, and `stet prove deps` proves them all. It counts 3 guards and 7 loops as unproved, and says that claims may rule those out. To use the claims that do, write `claim never panics` and `claim terminates` on your function that calls the package. A program that says `must not panic` or `must terminate` can't use it yet.
 
 | To read | See |
 |-|-|
@@ -69,10 +69,11 @@ bench/main.stet gave these times on one core, for a million nodes. Its memory pe
 
 | Graph | Edges | `find` | `layers` |
 |-|-:|-:|-:|
-| Random, with weights | 5 million | 14 s | 14 s |
-| With hubs, like a social network | 5 million | 15 s | 18 s |
-| A grid, with weights | 2 million | 5 s | 11 s |
-| Paths and trees | 1 million | up to 0.4 s | up to 1.2 s |
-| A long, thin ribbon of even density | 3 million | 99 s | 96 s |
+| Random, with weights | 5 million | 15 s | 15 s |
+| With hubs, like a social network | 5 million | 22 s | 26 s |
+| Grids | 2 million | up to 7 s | up to 17 s |
+| Paths and trees, with no repeated edges | 1 million | up to 0.5 s | up to 2.6 s |
+| Paths with repeated or extra edges, a ladder and a fan | up to 2 million | up to 33 s | up to 35 s |
+| A long, thin ribbon of even density | 3 million | 39 s | 38 s |
 
-The ribbon is the slowest of the benchmark's shapes, and its time grows with the square of its length.
+Long graphs of nearly even density are the slowest, since weight has to flow from end to end. From half a million nodes to four million, a ladder, a fan and a path with repeated edges took 7 to 14 times as long.

@@ -176,7 +176,7 @@ fn ends_of_arcs(node_count: Size, edges: [Edge]) -> List<Int> {
 
 // A head start: from the leaves of a spanning forest inward, each node settles its excess or its
 // room with its parent, as far as their edge allows. On a path or a tree that's already a maximum
-// flow, where pushing alone can take quadratic time.
+// flow, for the cost of one pass.
 fn Network.flow_along_forest(edit self) {
   proved require @is_sound()
   claim @is_sound() and @trial == old @trial and @labels == old @labels

@@ -1,5 +1,5 @@
 // Checks that paths and trees don't take quadratic time. Each of these takes about a second at
-// most, and without the flow's head start along a forest, the slowest takes minutes.
+// most, and with push-relabel alone, the slowest takes minutes.
 import densest
 import tasks
 import ../bench/shapes { Shape }
