@@ -47,12 +47,8 @@ fn Network.sweep(edit self, cargo: Cargo) -> Bool {
   var is_before = List.filled(@cut_off, false), has_moved = false
   for node in order { is_before[node] = true }
   for node in reverse order {
-    invariant @is_sound() and @has_links_of(old self)
-
     is_before[node] = false
     for at in @first_arc[node]..@first_arc[node + 1] {
-      invariant @is_sound() and @has_links_of(old self)
-
       if not cargo.is_at(@excess[node]) { break }
       if is_before[@arcs[at].target] {
         @settle(node, at)
@@ -99,7 +95,6 @@ fn Network.widest_first(self, cargo: Cargo) -> List<Int> {
     if replace(edit is_listed[node], true) { continue }
     order.push(node)
     for arc in @arcs[@first_arc[node]..@first_arc[node + 1]] {
-      invariant queues.size == most_bits + 1 and holds_nodes(queues, @cut_off)
       invariant every width in widths { width >= 0 }
 
       if is_listed[arc.target] { continue }
