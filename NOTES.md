@@ -1,9 +1,7 @@
 # Notes
 
 ## Open questions about the spec
-- **Can a weight be negative?** "Whole number" is read as 0 or more, and a negative weight is refused. With negative weights the problem is NP-hard, and a minimum cut can't solve it.
-- **What do forced nodes do to the layers?** They all go in the first layer, which is the densest set that has them, and they count toward its size. The spec promises full coverage and falling densities only without forced nodes, but on this reading both hold with them too.
-- **Should a very large graph be refused?** The spec gives no limit, so none is set, and a graph that doesn't fit in memory stops the program. The alternative is a limit that the caller passes, with a `Problem` for going over it.
+None.
 
 ## Rules that must always hold
 1. No set that has my forced nodes is denser than the one that I'm given, and that one has them all.
@@ -13,8 +11,17 @@
 5. Every node is in exactly one layer, and the layers' densities strictly fall.
 6. A valid graph always gets an answer, with no refusal, panic or hang, and an invalid one never does.
 7. A refusal names a fault that my input really has.
+8. Every node is in exactly one knot, and every edge's weight is counted exactly once, in a knot's own weight or in a link.
+9. A knot is all in one piece, and no positive weight joins two knots of one layer.
+10. Without forced nodes, each knot's density is exactly its layer's.
+11. An extract stands by itself. If I keep only its nodes, renumbered in order, and the edges among them, I get the same knots for those nodes, with the same weights and densities.
 
 ## Other rules
-- A graph with no nodes has no layers.
-- Forced nodes can be given in any order, and one that's given twice counts once.
+- A graph with no nodes has no layers and no knots.
+- There's no limit on a graph's size.
+- Forced nodes all go in the first layer, and count toward its size.
+- Forced or chosen nodes can be given in any order, and one that's given twice counts once.
+- Knots are ranked by own density, highest first. Ties go to the earlier layer, and then to the knot with the lowest node.
+- An extract has the chosen nodes' knots, and those that their links lead to, however many links away. It has nothing else.
 - If the input has several faults, the first bad edge is reported, then the total weight, and then the first bad forced node. Within an edge, `a` comes first, then `b`, and then its weight. `find` only says that there are no nodes if nothing else is wrong.
+- `extract` reports the first bad edge, then the total weight, then the first bad chosen node, and then an empty choice, even if the graph has no nodes.
