@@ -9,12 +9,16 @@ must terminate
 
 import ./fraction
 import ./input { is_first_fault, is_valid, validate }
+import ./knot
 import ./layer { densities_fall, is_densest, is_taken }
+import ./ranking { ranked_knots }
 import ./search { Goal, search }
 
 pub type Edge = input.Edge
 pub type Fraction = fraction.Fraction
+pub type Knot = knot.Knot
 pub type Layer = layer.Layer
+pub type Link = knot.Link
 pub type Problem = input.Problem
 
 // Returns the densest set that has all the `forced` nodes, or the union of those that tie. That's
@@ -72,6 +76,12 @@ pub fn layers(node_count: Size, edges: [Edge], forced: [Int] = []) -> List<Layer
   }
 
   found
+}
+
+// Splits each of the `layers` into its knots, the parts that edges of positive weight hold
+// together. They're ranked by own density, highest first, then by layer, and then by lowest node.
+pub fn knots(node_count: Size, edges: [Edge], forced: [Int] = []) -> List<Knot> fails Problem {
+  ranked_knots(node_count, edges, layers(node_count, edges, forced))
 }
 
 // The check is proved to pass. It still runs, so that an answer's being right doesn't rest on the

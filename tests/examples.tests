@@ -1,7 +1,7 @@
 // Cases that were worked out by hand.
 import densest { Edge, Fraction, Layer, Problem }
 
-fn edges_of(triples: [(Int, Int, Int)]) -> List<Edge> {
+pub fn edges_of(triples: [(Int, Int, Int)]) -> List<Edge> {
   triples.map(((a, b, weight)) => Edge { a, b, weight })
 }
 
@@ -70,6 +70,7 @@ test "an invalid graph gets no answer" {
 fn expect_refusal(node_count: Size, edges: [Edge], forced: [Int], expected: Problem) {
   expect densest.find(node_count, edges, forced) fails problem and problem == expected
   expect densest.layers(node_count, edges, forced) fails problem and problem == expected
+  expect densest.knots(node_count, edges, forced) fails problem and problem == expected
 }
 
 test "faults are reported in order: each edge, the total weight, and each forced node" {

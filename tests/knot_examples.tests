@@ -1,0 +1,89 @@
+// Knots that were worked out by hand.
+import densest { Fraction, Knot, Link }
+import ./examples { edges_of }
+
+// The columns are the nodes, layer, own weight, own density, links, weight and density.
+fn rows(knots: [Knot]) -> Text {
+  knots
+    .map(knot => {
+      links = knot.links.map(link => "{link.knot}:{link.weight}").join(", ")
+      own = "{knot.own_weight} | {knot.own_density}"
+      "{knot.nodes} | {knot.layer} | {own} | [{links}] | {knot.weight} | {knot.density}"
+    })
+    .join("\n")
+}
+
+// Node 6 hangs between a heavy path and a triangle. Node 7 has no weight.
+const bridged = edges_of([
+  (0, 1, 20),
+  (1, 2, 7),
+  (3, 4, 4),
+  (4, 5, 4),
+  (5, 3, 4),
+  (6, 2, 1),
+  (2, 6, 1),
+  (6, 3, 1),
+  (7, 6, 0),
+])
+
+const two_rings =
+  edges_of([(0, 2, 1), (2, 4, 1), (4, 0, 1), (1, 3, 1), (3, 5, 1), (5, 1, 1), (0, 1, 0)])
+
+test "an edge of no weight doesn't join two rings into one knot" {
+  expect rows(densest.knots(6, two_rings)) == """
+    [0, 2, 4] | 0 | 3 | 1 | [] | 3 | 1
+    [1, 3, 5] | 0 | 3 | 1 | [] | 3 | 1
+    """
+}
+
+test "a real group ranks ahead of a lone node that hangs on a dense one" {
+  expect rows(densest.knots(8, bridged)) == """
+    [0, 1] | 0 | 20 | 10 | [] | 20 | 10
+    [3, 4, 5] | 2 | 12 | 4 | [] | 12 | 4
+    [2] | 1 | 0 | 0 | [0:7] | 7 | 7
+    [6] | 3 | 0 | 0 | [1:1, 2:2] | 3 | 3
+    [7] | 4 | 0 | 0 | [] | 0 | 0
+    """
+}
+
+test "a forced node with no weight is a knot by itself, in the first layer" {
+  expect rows(densest.knots(8, bridged, forced: [7])) == """
+    [0, 1, 2] | 0 | 27 | 9 | [] | 27 | 9
+    [3, 4, 5] | 1 | 12 | 4 | [] | 12 | 4
+    [7] | 0 | 0 | 0 | [] | 0 | 0
+    [6] | 2 | 0 | 0 | [0:2, 1:1] | 3 | 3
+    """
+}
+
+test "a tie goes to the earlier layer before the lower node" {
+  expect rows(densest.knots(5, edges_of([(3, 4, 10), (1, 2, 4), (2, 3, 2), (0, 0, 2)]))) == """
+    [3, 4] | 0 | 10 | 5 | [] | 10 | 5
+    [1, 2] | 1 | 4 | 2 | [0:2] | 6 | 3
+    [0] | 2 | 2 | 2 | [] | 2 | 2
+    """
+}
+
+test "a link can point further down the list" {
+  expect rows(densest.knots(5, edges_of([(0, 1, 20), (1, 2, 7), (2, 3, 2), (3, 4, 6)]))) == """
+    [0, 1] | 0 | 20 | 10 | [] | 20 | 10
+    [3, 4] | 2 | 6 | 3 | [2:2] | 8 | 4
+    [2] | 1 | 0 | 0 | [0:7] | 7 | 7
+    """
+}
+
+test "the ranking sees a difference that a float wouldn't" {
+  heavy = 1_000_000_000_000_000_000
+  edges = edges_of([(0, 0, 2 * heavy), (1, 1, heavy), (0, 1, 5), (2, 2, heavy + 1)])
+  knots = densest.knots(3, edges)
+  expect knots.map(knot => knot.nodes) == [[0], [2], [1]]
+  expect knots.map(knot => knot.layer) == [0, 2, 1]
+  expect knots.map(knot => knot.links) == [[], [], [Link { knot: 0, weight: 5 }]]
+  expect knots[2].density == Fraction(heavy + 5, 1)
+}
+
+test "a graph with no nodes has no knots" { expect densest.knots(0, []).is_empty() }
+
+test "a forced node has to be in the graph" {
+  expect densest.knots(8, bridged, forced: [8]) fails problem
+    and "{problem}" == "forced node 8 isn't in the graph"
+}
