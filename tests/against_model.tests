@@ -6,6 +6,7 @@ fn expect_agreement(node_count: Size, edges: [Edge], forced: [Int] = []) {
   expected = model.layers(node_count, edges, forced)
   expect densest.layers(node_count, edges, forced) == expected
   expect densest.find(node_count, edges, forced) == expected[0]
+  expect densest.knots(node_count, edges, forced) == model.knots(node_count, edges, forced)
 }
 
 test "every simple graph of five nodes" {

@@ -49,3 +49,18 @@ test "separate cliques come out largest first" {
   found = densest.layers(node_count, edges).map(layer => (Int(layer.nodes.size), layer.density))
   expect found == List.filled_by(20, at => (20 - at, Fraction(19 - at, 2)))
 }
+
+test "each node is in one knot, and each edge counts in one own weight or link" {
+  edges = each(Shape.all).edges(300)
+  forced: List<Int> = each([], [0], [299, 7, 150])
+  knots = densest.knots(300, edges, forced)
+  expect knots.flat_map(knot => knot.nodes).sorted() == List<Int>.filled_by(300, node => node)
+  expect knots.sum(knot => knot.own_weight + knot.links.sum(link => link.weight))
+    == edges.sum(edge => edge.weight)
+}
+
+test "without forced nodes, each knot is as dense as its layer" {
+  edges = each(Shape.all).edges(300)
+  layers = densest.layers(300, edges)
+  for knot in densest.knots(300, edges) { expect knot.density == layers[knot.layer].density }
+}

@@ -1,6 +1,6 @@
 // The spec, followed word for word by trying every set. It calls none of the package's functions.
 // A set has a bit for each node.
-import densest { Edge, Fraction, Layer }
+import densest { Edge, Fraction, Knot, Layer, Link }
 
 pub fn layers(node_count: Size, edges: [Edge], forced: [Int]) -> List<Layer> {
   everything = (1 << node_count) - 1
@@ -22,6 +22,50 @@ pub fn layers(node_count: Size, edges: [Edge], forced: [Int]) -> List<Layer> {
   }
 
   found
+}
+
+pub fn knots(node_count: Size, edges: [Edge], forced: [Int]) -> List<Knot> {
+  var sets = List<(Int, Int)>()
+  for at, layer in layers(node_count, edges, forced) {
+    for node in layer.nodes {
+      _ = sets.push_unique((reached(edges, layer.nodes, node), at))
+    }
+  }
+
+  // Every size divides this, so densities can be compared as whole numbers.
+  var scale: i128 = 1
+  for size in 1..=node_count { scale *= size }
+  sets.sort_by(((set, layer)) => {
+    nodes = members(node_count, set)
+    (-scale / nodes.size * weight_inside(edges, set), layer, nodes[0])
+  })
+
+  sets.map(((set, layer)) => {
+    var links = List<Link>()
+    for knot, (other, other_layer) in sets {
+      shared = added_weight(edges, other, set) - weight_inside(edges, set)
+      if other_layer < layer and shared > 0 { links.push(Link { knot, weight: shared }) }
+    }
+
+    (nodes, own_weight) = (members(node_count, set), weight_inside(edges, set))
+    weight = own_weight + links.sum(link => link.weight)
+    own_density = lowest_terms(own_weight, nodes.size)
+    density = lowest_terms(weight, nodes.size)
+    Knot { nodes, layer, own_weight, own_density, links, weight, density }
+  })
+}
+
+// Where paths of positive weight lead from `start`, without leaving its layer.
+fn reached(edges: [Edge], layer: [Int], start: Int) -> Int {
+  var set = 1 << start
+  for _ in layer {
+    for edge in edges {
+      if edge.weight == 0 or not layer.has(edge.a) or not layer.has(edge.b) { continue }
+      if has(set, edge.a) or has(set, edge.b) { set |= (1 << edge.a) | (1 << edge.b) }
+    }
+  }
+
+  set
 }
 
 fn has(set: Int, node: Int) -> Bool { (set >> node) & 1 == 1 }
