@@ -7,14 +7,16 @@ pub module
 must not panic
 must terminate
 
+import ./extract as extracts
 import ./fraction
-import ./input { is_first_fault, is_valid, validate }
+import ./input { is_first_fault, is_valid, validate, validate_choice }
 import ./knot
 import ./layer { densities_fall, is_densest, is_taken }
 import ./ranking { ranked_knots }
 import ./search { Goal, search }
 
 pub type Edge = input.Edge
+pub type Extract = extracts.Extract
 pub type Fraction = fraction.Fraction
 pub type Knot = knot.Knot
 pub type Layer = layer.Layer
@@ -82,6 +84,13 @@ pub fn layers(node_count: Size, edges: [Edge], forced: [Int] = []) -> List<Layer
 // together. They're ranked by own density, highest first, then by layer, and then by lowest node.
 pub fn knots(node_count: Size, edges: [Edge], forced: [Int] = []) -> List<Knot> fails Problem {
   ranked_knots(node_count, edges, layers(node_count, edges, forced))
+}
+
+// Returns what backs up a finding about the `chosen` nodes: their knots, the knots that those link
+// to, and so on. Unlike forcing a node, choosing one doesn't change the layers.
+pub fn extract(node_count: Size, edges: [Edge], chosen: [Int]) -> Extract fails Problem {
+  validate_choice(node_count, edges, chosen)
+  extracts.gather(node_count, edges, knots(node_count, edges), chosen)
 }
 
 // The check is proved to pass. It still runs, so that an answer's being right doesn't rest on the

@@ -11,6 +11,8 @@ pub type Problem =
   | unknown_forced_node(Int)
   | too_heavy
   | no_nodes
+  | unknown_chosen_node(Int)
+  | nothing_chosen
 
 Problem is Shown {
   fn text(self) -> LogLine {
@@ -20,6 +22,8 @@ Problem is Shown {
       :unknown_forced_node(node) => "forced node {node} isn't in the graph"
       :too_heavy => "the weights add up to more than {Int.max_value()}"
       :no_nodes => "a graph with no nodes has no densest set"
+      :unknown_chosen_node(node) => "chosen node {node} isn't in the graph"
+      :nothing_chosen => "no nodes were chosen"
     }
   }
 }
@@ -59,6 +63,7 @@ pub spec fn is_first_fault(
     :unknown_forced_node(node) => not 0 <= node < node_count
       and any at, each in forced { each == node and is_valid(node_count, edges, forced[..at]) }
     :no_nodes => node_count == 0 and is_valid(node_count, edges, forced)
+    :unknown_chosen_node(_) | :nothing_chosen => false
   }
 }
 
@@ -79,4 +84,13 @@ pub fn validate(node_count: Size, edges: [Edge], forced: [Int]) fails Problem {
   for node in forced {
     if not 0 <= node < node_count { fail :unknown_forced_node(node) }
   }
+}
+
+pub fn validate_choice(node_count: Size, edges: [Edge], chosen: [Int]) fails Problem {
+  validate(node_count, edges, [])
+  for node in chosen {
+    if not 0 <= node < node_count { fail :unknown_chosen_node(node) }
+  }
+
+  if chosen.is_empty() { fail :nothing_chosen }
 }

@@ -1,5 +1,5 @@
-// Knots that were worked out by hand.
-import densest { Fraction, Knot, Link }
+// Knots and extracts that were worked out by hand.
+import densest { Edge, Extract, Fraction, Knot, Link }
 import ./examples { edges_of }
 
 // The columns are the nodes, layer, own weight, own density, links, weight and density.
@@ -86,4 +86,42 @@ test "a graph with no nodes has no knots" { expect densest.knots(0, []).is_empty
 test "a forced node has to be in the graph" {
   expect densest.knots(8, bridged, forced: [8]) fails problem
     and "{problem}" == "forced node 8 isn't in the graph"
+}
+
+fn row(extract: Extract) -> Text { "{extract.nodes} | {extract.weight} | {extract.density}" }
+
+test "an extract leaves out the rest of its layer, and what hangs on it" {
+  expect row(densest.extract(6, two_rings, [3])) == "[1, 3, 5] | 3 | 1"
+  expect row(densest.extract(8, bridged, [4])) == "[3, 4, 5] | 12 | 4"
+}
+
+test "an extract follows links to their end, but not an edge of no weight" {
+  expect row(densest.extract(8, bridged, [2])) == "[0, 1, 2] | 27 | 9"
+  expect row(densest.extract(8, bridged, [6])) == "[0, 1, 2, 3, 4, 5, 6] | 42 | 6"
+  expect row(densest.extract(8, bridged, [7])) == "[7] | 0 | 0"
+}
+
+test "nodes can be chosen in any order, and more than once" {
+  expect row(densest.extract(8, bridged, [4, 0, 4])) == "[0, 1, 3, 4, 5] | 32 | 32/5"
+}
+
+fn expect_no_extract(node_count: Size, edges: [Edge], chosen: [Int], message: Str) {
+  expect densest.extract(node_count, edges, chosen) fails problem and "{problem}" == message
+}
+
+test "the first chosen node that isn't in the graph is refused" {
+  expect_no_extract(8, bridged, [3, 9, -1], "chosen node 9 isn't in the graph")
+  expect_no_extract(8, bridged, [3, -1, 9], "chosen node -1 isn't in the graph")
+  expect_no_extract(0, [], [0], "chosen node 0 isn't in the graph")
+}
+
+test "an empty choice is refused, even if the graph has no nodes" {
+  expect_no_extract(8, bridged, [], "no nodes were chosen")
+  expect_no_extract(0, [], [], "no nodes were chosen")
+}
+
+test "a fault in the graph is reported ahead of one in the choice" {
+  chosen: List<Int> = each([9], [])
+  expect_no_extract(2, edges_of([(0, 1, -2)]), chosen, "edge 0 has the negative weight -2")
+  expect densest.extract(2, edges_of([(0, 1, Int.max_value()), (0, 1, 1)]), chosen) fails :too_heavy
 }
