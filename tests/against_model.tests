@@ -7,6 +7,10 @@ fn expect_agreement(node_count: Size, edges: [Edge], forced: [Int] = []) {
   expect densest.layers(node_count, edges, forced) == expected
   expect densest.find(node_count, edges, forced) == expected[0]
   expect densest.knots(node_count, edges, forced) == model.knots(node_count, edges, forced)
+
+  // An extract has no forced nodes, so they serve as a choice.
+  chosen = forced + [node_count - 1]
+  expect densest.extract(node_count, edges, chosen) == model.extract(node_count, edges, chosen)
 }
 
 test "every simple graph of five nodes" {

@@ -1,6 +1,6 @@
 // Graphs that are too large for the model. The package's own check would panic at a wrong answer,
 // so these show that the search gets there, and try some laws that no claim states.
-import densest { Edge, Fraction }
+import densest { Edge, Fraction, Knot, Link }
 import random
 import ../bench/shapes { Shape }
 
@@ -63,4 +63,45 @@ test "without forced nodes, each knot is as dense as its layer" {
   edges = each(Shape.all).edges(300)
   layers = densest.layers(300, edges)
   for knot in densest.knots(300, edges) { expect knot.density == layers[knot.layer].density }
+}
+
+test "an extract of each shape stands by itself" {
+  expect_to_stand_alone(300, each(Shape.all).edges(300), each([0], [299, 7, 150]))
+}
+
+// Sparse graphs have many knots, and light weights put several in a layer.
+test "an extract of a random graph stands by itself" (seed: u64) {
+  var rng = random.new(seed)
+  for heaviest in [1, 5, Int.max_value() / 120] {
+    node_count = 1 + rng.below(60)
+    edges = List.filled_by(rng.below(2 * node_count), _ => {
+      Edge { a: rng.below(node_count), b: rng.below(node_count), weight: rng.below(heaviest + 1) }
+    })
+
+    chosen = List.filled_by(1 + rng.below(6), _ => rng.below(node_count))
+    expect_to_stand_alone(node_count, edges, chosen)
+  }
+}
+
+// The extract's own knots have to be the same in every way, once the gaps are closed in the
+// numbering of nodes, layers and knots.
+fn expect_to_stand_alone(node_count: Size, edges: [Edge], chosen: [Int]) {
+  nodes = densest.extract(node_count, edges, chosen).nodes
+  inside = edges.filter(edge => nodes.has(edge.a) and nodes.has(edge.b))
+  renumbered =
+    inside.map(edge => Edge { ..edge, a: position(nodes, edge.a), b: position(nodes, edge.b) })
+
+  all = densest.knots(node_count, edges)
+  kept = all.filter(knot => knot.nodes.any(node => nodes.has(node)))
+  kept_layers = Set.of(kept.map(knot => knot.layer)).keys().sorted()
+  expect densest.knots(nodes.size, renumbered) == kept.map(knot => Knot {
+    ..knot,
+    nodes: knot.nodes.map(node => position(nodes, node)),
+    layer: position(kept_layers, knot.layer),
+    links: knot.links.map(link => Link { ..link, knot: position(kept, all[link.knot]) }),
+  })
+}
+
+fn position<T: Equal>(items: [T], item: T) -> Int {
+  items.find(item) else panic("the extract left out something that it needs")
 }

@@ -1,6 +1,6 @@
 // The spec, followed word for word by trying every set. It calls none of the package's functions.
 // A set has a bit for each node.
-import densest { Edge, Fraction, Knot, Layer, Link }
+import densest { Edge, Extract, Fraction, Knot, Layer, Link }
 
 pub fn layers(node_count: Size, edges: [Edge], forced: [Int]) -> List<Layer> {
   everything = (1 << node_count) - 1
@@ -53,6 +53,24 @@ pub fn knots(node_count: Size, edges: [Edge], forced: [Int]) -> List<Knot> {
     density = lowest_terms(weight, nodes.size)
     Knot { nodes, layer, own_weight, own_density, links, weight, density }
   })
+}
+
+pub fn extract(node_count: Size, edges: [Edge], chosen: [Int]) -> Extract {
+  all = knots(node_count, edges, [])
+  var set = 0
+  for knot in all {
+    if chosen.any(node => knot.nodes.has(node)) { set |= with_linked(all, knot) }
+  }
+
+  (nodes, weight) = (members(node_count, set), weight_inside(edges, set))
+  Extract { nodes, weight, density: lowest_terms(weight, nodes.size) }
+}
+
+fn with_linked(all: [Knot], knot: Knot) -> Int {
+  var set = knot.nodes.sum(node => 1 << node)
+  for link in knot.links { set |= with_linked(all, all[link.knot]) }
+
+  set
 }
 
 // Where paths of positive weight lead from `start`, without leaving its layer.
