@@ -15,9 +15,15 @@ fn main() -> u8 {
     found = Clock.monotonic()
     layers = densest.layers(node_count, edges)
     divided = Clock.monotonic()
+    knots = densest.knots(node_count, edges)
+    ranked = Clock.monotonic()
+    extract = densest.extract(node_count, edges, [node_count / 2])
+    extracted = Clock.monotonic()
     Console.print("{shape.name}, with {edges.size} edges")
     Console.print("  find: {best.nodes.size} nodes in {(found - start).ms()} ms")
     Console.print("  layers: {layers.size} in {(divided - found).ms()} ms")
+    Console.print("  knots: {knots.size} in {(ranked - divided).ms()} ms")
+    Console.print("  extract: {extract.nodes.size} nodes in {(extracted - ranked).ms()} ms")
     _ = Stdout.flush()
   }
 

@@ -1,0 +1,86 @@
+// Checks `knots` and `extract` with hundreds of thousands of knots, links and chosen nodes. Each
+// call takes about a second at most, and would take minutes if its time were quadratic in those.
+import densest { Edge, Extract, Fraction, Link }
+import tasks
+
+const node_count = 200_000
+const limit = 20s
+
+type Case = chain | one_holds_all | one_hangs_on_all | long_knot | no_edges
+type Mistake { description: Text }
+
+fn main() -> u8 {
+  for case in Case.all {
+    // The limit is on processor time, so a busy machine doesn't use it up.
+    tasks.isolated(limits: tasks.Limits { cpu: :total(limit) }, () => case.run()) catch failure {
+      match failure {
+        Mistake(mistake) => Log.line("{case.name}: {mistake.description}")
+        densest.Problem(problem) => Log.line("{case.name}: {problem}")
+        tasks.StopReport(report) => Log.line("{case.name}: {report}")
+      }
+
+      return 1
+    }
+  }
+
+  0
+}
+
+fn Case.run(self) {
+  last = node_count - 1
+  match self {
+    :chain => try_chain()
+    :one_holds_all => {
+      spokes = List.filled_by(last, a => Edge { a, b: last })
+      try_counts(spokes + [loop_at(last, 2)], knots: node_count, links: last, extracted: 1)
+    }
+    :one_hangs_on_all => {
+      spokes = List.filled_by(last, a => Edge { a, b: last })
+      loops = List.filled_by(last, node => loop_at(node, 2 * node_count + node))
+      try_counts(spokes + loops + spokes, knots: node_count, links: last, extracted: node_count)
+    }
+    // Listed from its far end, a path makes the deepest tree of parents. Then the loops climb it.
+    :long_knot => {
+      path = List.filled_by(last, at => Edge { a: last - at, b: last - at - 1 })
+      loops = List.filled_by(node_count, at => loop_at(last - at, 1))
+      try_counts(path + loops, knots: 1, links: 0, extracted: node_count)
+    }
+    :no_edges => try_counts([], knots: node_count, links: 0, extracted: 1)
+  }
+}
+
+// Each node is a layer by itself, and hangs on the one before.
+fn try_chain() {
+  edges = List.filled_by(node_count, a => Edge { a, b: max(0, a - 1), weight: node_count - a })
+  knots = densest.knots(node_count, edges)
+  confirm(knots.size == node_count, "the number of knots")
+  for at, knot in knots {
+    weight = node_count - at
+    links: List<Link> = if at == 0 { [] } else { [Link { knot: at - 1, weight }] }
+    confirm(knot.nodes == [at] and knot.layer == at, "a knot's rank")
+    confirm(knot.density == Fraction(weight, 1) and knot.links == links, "a knot's weight")
+  }
+
+  start = Extract { nodes: [0, 1, 2], weight: 599_997, density: Fraction(199_999, 1) }
+  confirm(densest.extract(node_count, edges, [2]) == start, "node 2's extract")
+
+  nodes = List<Int>.filled_by(node_count, node => node)
+  whole = Extract { nodes, weight: 20_000_100_000, density: Fraction(200_001, 2) }
+  confirm(densest.extract(node_count, edges, [node_count - 1]) == whole, "the last node's extract")
+  confirm(densest.extract(node_count, edges, nodes) == whole, "the extract for all the nodes")
+}
+
+fn try_counts(edges: [Edge], knots: Int, links: Int, extracted: Int) {
+  found = densest.knots(node_count, edges)
+  confirm(found.size == knots, "the number of knots")
+  confirm(found.sum(knot => Int(knot.links.size)) == links, "the number of links")
+
+  extract = densest.extract(node_count, edges, [node_count - 1])
+  confirm(extract.nodes.size == extracted, "the last node's extract")
+}
+
+fn loop_at(node: Int, weight: Int) -> Edge { Edge { a: node, b: node, weight } }
+
+fn confirm(is_right: Bool, subject: Str) {
+  if not is_right { fail Mistake { description: "{subject} is wrong" } }
+}
