@@ -10,8 +10,9 @@ must terminate
 import ./extract as extracts
 import ./fraction
 import ./input { is_first_fault, is_valid, validate, validate_choice }
-import ./knot
+import ./knot { is_knot, is_linked, is_ranked, is_weighed }
 import ./layer { densities_fall, is_densest, is_taken }
+import ./partition { is_partition }
 import ./ranking { ranked_knots }
 import ./search { Goal, search }
 
@@ -83,6 +84,29 @@ pub fn layers(node_count: Size, edges: [Edge], forced: [Int] = []) -> List<Layer
 // Splits each of the `layers` into its knots, the parts that edges of positive weight hold
 // together. They're ranked by own density, highest first, then by layer, and then by lowest node.
 pub fn knots(node_count: Size, edges: [Edge], forced: [Int] = []) -> List<Knot> fails Problem {
+  claim succeeds == is_valid(node_count, edges, forced)
+  claim if fails problem { is_first_fault(node_count, edges, forced, problem) }
+  claim if succeeds {
+    every each in result {
+      is_knot(edges, layers(node_count, edges, forced), each.layer, each.nodes)
+    }
+  }
+
+  claim if succeeds {
+    every each in result { is_weighed(edges, each) and is_linked(edges, result, each) }
+  }
+
+  claim if succeeds { is_ranked(result) }
+
+  // No node or weight is lost, or counted twice.
+  claim if succeeds { is_partition(node_count, result.map(each => each.nodes)) }
+  claim if succeeds {
+    result.sum(each => each.weight) == edges.sum(edge => edge.weight)
+  }
+
+  claim never panics
+  claim terminates
+
   ranked_knots(node_count, edges, layers(node_count, edges, forced))
 }
 

@@ -3,7 +3,7 @@
 import ./fraction { Fraction }
 import ./input { Edge }
 import ./knot { Knot }
-import ./partition { owners }
+import ./partition { is_partition, owners }
 
 pub data Extract {
   // In ascending order, and never empty.
@@ -16,6 +16,8 @@ pub data Extract {
 
 // The knots have to be this graph's, and at least one of its nodes has to be chosen.
 pub fn gather(node_count: Size, edges: [Edge], knots: [Knot], chosen: [Int]) -> Extract {
+  proved require is_partition(node_count, knots.map(knot => knot.nodes))
+
   knot_of = owners(node_count, knots.map(knot => knot.nodes))
   is_kept = follow_links(knots, chosen.map(node => knot_of[node]))
 
