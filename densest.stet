@@ -7,9 +7,9 @@ pub module
 must not panic
 must terminate
 
-import ./extract as extracts
+import ./extract as extracts { gather, is_extract }
 import ./fraction
-import ./input { is_first_fault, is_valid, validate, validate_choice }
+import ./input { is_first_fault, is_first_fault_of_choice, is_valid, validate, validate_choice }
 import ./knot { is_knot, is_linked, is_ranked, is_weighed }
 import ./layer { densities_fall, is_densest, is_taken }
 import ./partition { is_partition }
@@ -113,8 +113,14 @@ pub fn knots(node_count: Size, edges: [Edge], forced: [Int] = []) -> List<Knot> 
 // Returns what backs up a finding about the `chosen` nodes: their knots, the knots that those link
 // to, and so on. Unlike forcing a node, choosing one doesn't change the layers.
 pub fn extract(node_count: Size, edges: [Edge], chosen: [Int]) -> Extract fails Problem {
+  claim succeeds == (chosen.size > 0 and is_valid(node_count, edges, chosen))
+  claim if fails problem { is_first_fault_of_choice(node_count, edges, chosen, problem) }
+  claim if succeeds { is_extract(edges, knots(node_count, edges), chosen, result) }
+  claim never panics
+  claim terminates
+
   validate_choice(node_count, edges, chosen)
-  extracts.gather(node_count, edges, knots(node_count, edges), chosen)
+  gather(node_count, edges, knots(node_count, edges), chosen)
 }
 
 // The check is proved to pass. It still runs, so that an answer's being right doesn't rest on the

@@ -67,6 +67,23 @@ pub spec fn is_first_fault(
   }
 }
 
+// The same, for a call that takes chosen nodes.
+pub spec fn is_first_fault_of_choice(
+  node_count: Int,
+  edges: [Edge],
+  chosen: [Int],
+  problem: Problem,
+) -> Bool {
+  match problem {
+    :unknown_node(_, _) | :negative_weight(_, _) | :too_heavy =>
+      is_first_fault(node_count, edges, [], problem)
+    :unknown_chosen_node(node) => not 0 <= node < node_count
+      and any at, each in chosen { each == node and is_valid(node_count, edges, chosen[..at]) }
+    :nothing_chosen => chosen.size == 0 and is_valid(node_count, edges, [])
+    :unknown_forced_node(_) | :no_nodes => false
+  }
+}
+
 pub fn validate(node_count: Size, edges: [Edge], forced: [Int]) fails Problem {
   claim succeeds == is_valid(node_count, edges, forced)
   claim if fails problem { is_first_fault(node_count, edges, forced, problem) }
@@ -87,6 +104,10 @@ pub fn validate(node_count: Size, edges: [Edge], forced: [Int]) fails Problem {
 }
 
 pub fn validate_choice(node_count: Size, edges: [Edge], chosen: [Int]) fails Problem {
+  claim succeeds == (chosen.size > 0 and is_valid(node_count, edges, chosen))
+  claim if fails problem { is_first_fault_of_choice(node_count, edges, chosen, problem) }
+  claim never panics
+
   validate(node_count, edges, [])
   for node in chosen {
     if not 0 <= node < node_count { fail :unknown_chosen_node(node) }
