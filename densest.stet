@@ -13,7 +13,7 @@ import ./input { is_first_fault, is_first_fault_of_choice, is_valid, validate, v
 import ./knot { is_knot, is_linked, is_ranked, is_weighed }
 import ./layer { densities_fall, is_densest, is_taken }
 import ./partition { is_partition }
-import ./ranking { ranked_knots }
+import ./ranking { knot_ties_with_layer, ranked_knots }
 import ./search { Goal, search }
 
 pub type Edge = input.Edge
@@ -97,6 +97,11 @@ pub fn knots(node_count: Size, edges: [Edge], forced: [Int] = []) -> List<Knot> 
   }
 
   claim if succeeds { is_ranked(result) }
+  claim if succeeds and forced.is_empty() {
+    every each in result {
+      each.density == layers(node_count, edges, forced)[each.layer].density
+    }
+  }
 
   // No node or weight is lost, or counted twice.
   claim if succeeds { is_partition(node_count, result.map(each => each.nodes)) }
@@ -107,7 +112,15 @@ pub fn knots(node_count: Size, edges: [Edge], forced: [Int] = []) -> List<Knot> 
   claim never panics
   claim terminates
 
-  ranked_knots(node_count, edges, layers(node_count, edges, forced))
+  found = layers(node_count, edges, forced)
+  ranked = ranked_knots(node_count, edges, found)
+  prove every each in ranked {
+    if forced.is_empty() { each.density == found[each.layer].density }
+  } by {
+    knot_ties_with_layer(node_count, edges, found[..each.layer], found[each.layer], each)
+  }
+
+  ranked
 }
 
 // Returns what backs up a finding about the `chosen` nodes: their knots, the knots that those link

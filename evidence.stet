@@ -13,6 +13,7 @@ import ./layer {
   Layer, added_weight, beats, densities_fall, is_added, is_allowed, is_ascending, is_densest,
   is_measured, is_taken,
 }
+import ./sums { filter_ascends, overlap_is_mutual }
 
 // The first tiers are the answer's layers, and their levels are the densities. Any others are
 // pieces that the search didn't need to divide, and their levels are only upper bounds.

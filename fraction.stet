@@ -48,3 +48,32 @@ proof fn is_lowest(numerator: Int, denominator: Int, divisor: Int, top: Int, bot
   // Every common divisor divides the greatest, so this one is no larger after all.
   prove divisor % larger == 0
 }
+
+pub proof fn one_lowest_form(first: Fraction, second: Fraction) {
+  require first.numerator * second.denominator == second.numerator * first.denominator
+  claim first == second
+
+  no_lower_form(first, second.numerator, second.denominator)
+  no_lower_form(second, first.numerator, first.denominator)
+}
+
+// A lower form would either give the fraction a common divisor, or leave a remainder that's lower
+// still.
+proof fn no_lower_form(fraction: Fraction, top: Int, bottom: Int) {
+  require bottom > 0, top * fraction.denominator == fraction.numerator * bottom
+  decreases bottom
+  claim bottom >= fraction.denominator
+
+  Fraction { numerator, denominator } = fraction
+  if bottom < denominator {
+    times = denominator / bottom
+    if denominator % bottom > 0 {
+      no_lower_form(fraction, numerator - times * top, denominator - times * bottom)
+    } else {
+      prove times > 1 and denominator == times * bottom
+      prove numerator == times * top
+      prove numerator % times == 0 and denominator % times == 0
+      prove numerator.gcd(denominator) % times == 0
+    }
+  }
+}

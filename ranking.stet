@@ -1,18 +1,21 @@
 // Splits the layers into knots, ranks those, and links them.
 
-part proofs/groups, proofs/links
+part proofs/densities, proofs/groups, proofs/links
 
-import ./fraction { Fraction }
+import ./fraction { Fraction, one_lowest_form }
 import ./input { Edge, is_graph, is_valid }
 import ./knot {
   Knot, Link, are_orderly, comes_before, is_density, is_knot, is_linked, is_one_piece, is_ranked,
   is_weighed, joins, splits_off, weight_between, weight_inside,
 }
-import ./layer { Layer }
+import ./layer {
+  Layer, added_weight, beats, is_added, is_allowed, is_ascending, is_densest, is_taken,
+}
 import ./partition {
   are_joined, are_owners, components, is_component, is_cut_off, is_partition, owners,
+  sets_are_disjoint,
 }
-import ./sums { item, one_term }
+import ./sums { filter_ascends, item, overlap_is_mutual }
 
 pub fn ranked_knots(node_count: Size, edges: [Edge], layers: [Layer]) -> List<Knot> {
   proved require is_valid(node_count, edges, [])
@@ -21,6 +24,10 @@ pub fn ranked_knots(node_count: Size, edges: [Edge], layers: [Layer]) -> List<Kn
   claim every knot in result { is_knot(edges, layers, knot.layer, knot.nodes) }
   claim every knot in result { is_weighed(edges, knot) and is_linked(edges, result, knot) }
   claim result.sum(knot => knot.weight) == edges.sum(edge => edge.weight)
+  claim every knot in result {
+    knot.weight == added_weight(edges, layers[..knot.layer], knot.nodes)
+  }
+
   claim is_ranked(result)
   claim never panics
 
@@ -30,9 +37,16 @@ pub fn ranked_knots(node_count: Size, edges: [Edge], layers: [Layer]) -> List<Kn
   groups.sort_with((first, second) => first.outranks(second))
   proof order_keeps_partition(node_count, unranked, groups)
 
+  group_of = owners(node_count, groups.map(group => group.nodes))
   proof knots_are_apart(edges, layers, groups)
-  knots = link_groups(node_count, edges, groups)
+  knots = link_groups(edges, groups, group_of)
   proof knots_keep_rank(node_count, groups, knots)
+  prove every at, knot in knots {
+    knot.weight == added_weight(edges, layers[..knot.layer], knot.nodes)
+  } by {
+    held_is_added(Grouping { groups, group_of }, edges, layers, at)
+  }
+
   knots
 }
 
@@ -90,17 +104,17 @@ fn Group.outranks(self, other: Group) -> Bool {
   other.own_density.is_below(@own_density) or (@layer, @nodes[0]) < (other.layer, other.nodes[0])
 }
 
-fn link_groups(node_count: Size, edges: [Edge], groups: [Group]) -> List<Knot> {
-  proved require is_valid(node_count, edges, []), are_apart(edges, groups)
-  proved require is_partition(node_count, groups.map(group => group.nodes))
+fn link_groups(edges: [Edge], groups: [Group], group_of: [Int]) -> List<Knot> {
+  spec grouping = Grouping { groups, group_of }
+
+  proved require is_valid(group_of.size, edges, []), grouping.fits(edges), are_apart(edges, groups)
   proved require every group in groups { group.is_weighed(edges) }
   claim are_made_from(result, groups)
+  claim every at, knot in result { knot.weight == grouping.held(edges, at) }
   claim every knot in result { is_weighed(edges, knot) and is_linked(edges, result, knot) }
   claim result.sum(knot => knot.weight) == edges.sum(edge => edge.weight)
   claim never panics
 
-  group_of = owners(node_count, groups.map(group => group.nodes))
-  spec grouping = Grouping { groups, group_of }
   links = merge_links(groups.size, crossings(edges, groups, group_of))
   prove every at, group in groups {
     0 <= group.own_weight

@@ -60,6 +60,23 @@ pub proof fn filter_narrows(count: Int, wide: fn(Int) -> Bool, narrow: fn(Int) -
   if count > 0 { filter_narrows(count - 1, wide, narrow) }
 }
 
+pub proof fn filter_ascends(nodes: [Int], keep: fn(Int) -> Bool) {
+  require is_ascending(nodes)
+  claim is_ascending(nodes.filter(keep))
+
+  if nodes.size > 0 { filter_ascends(nodes[..nodes.size - 1], keep) }
+}
+
+pub proof fn overlap_is_mutual(left: [Int], right: [Int]) {
+  require is_ascending(left), is_ascending(right)
+  claim left.count(node => right.has(node)) == right.count(node => left.has(node))
+
+  if left.last() is some(last) {
+    rest = left[..left.size - 1]
+    overlap_is_mutual(rest, right)
+  }
+}
+
 // A sum over a listing's positions is one over the numbers that it keeps.
 pub proof fn sum_by_position(
   kept: [Int],

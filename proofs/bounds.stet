@@ -76,23 +76,6 @@ proof fn left_out_is_lost(
   }
 }
 
-proof fn filter_ascends(nodes: [Int], keep: fn(Int) -> Bool) {
-  require is_ascending(nodes)
-  claim is_ascending(nodes.filter(keep))
-
-  if nodes.size > 0 { filter_ascends(nodes[..nodes.size - 1], keep) }
-}
-
-proof fn overlap_is_mutual(left: [Int], right: [Int]) {
-  require is_ascending(left), is_ascending(right)
-  claim left.count(node => right.has(node)) == right.count(node => left.has(node))
-
-  if left.last() is some(last) {
-    rest = left[..left.size - 1]
-    overlap_is_mutual(rest, right)
-  }
-}
-
 // An allowed set gets at most a tier's level for each node that it has in that tier.
 proof fn level_is_a_bound(
   evidence: Evidence,

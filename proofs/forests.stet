@@ -20,6 +20,13 @@ proof fn last_is_only(sets: [List<Int>], node: Int) {
   if not sets[last].has(node) { last_is_only(sets[..last], node) }
 }
 
+pub proof fn sets_are_disjoint(node_count: Int, sets: [List<Int>], owner: Int, node: Int) {
+  require is_partition(node_count, sets), 0 <= owner < sets.size, sets[owner].has(node)
+  claim every at, nodes in sets { nodes.has(node) == (at == owner) }
+
+  last_is_only(sets, node)
+}
+
 proof fn only_owner_counts_once(sets: [List<Int>], node: Int, owner: Int) {
   require is_only_owner(sets, node, owner)
   claim sets.count(nodes => nodes.has(node)) == 1

@@ -123,13 +123,6 @@ proof fn knots_keep_rank(node_count: Int, groups: [Group], knots: [Knot]) {
   // Two knots never tie, since they can't have the same lowest node.
   prove every at in 1..knots.size { comes_before(knots[at - 1], knots[at]) } by {
     prove sets[at].has(groups[at].nodes[0])
-    neighbors_differ(sets, at, groups[at].nodes[0])
+    sets_are_disjoint(node_count, sets, at, groups[at].nodes[0])
   }
-}
-
-proof fn neighbors_differ(sets: [List<Int>], at: Int, node: Int) {
-  require 0 < at < sets.size, sets[at].has(node), sets.count(nodes => nodes.has(node)) <= 1
-  claim not sets[at - 1].has(node)
-
-  if at < sets.size - 1 { neighbors_differ(sets[..sets.size - 1], at, node) }
 }
