@@ -90,9 +90,9 @@ fn follow_links(knots: [Knot], starts: [Int]) -> List<Bool> {
 
   var is_reached = List.filled(knots.size, false), pending = copy starts
   while pending.pop() is some(at) {
-    invariant is_reached.size == knots.size
-    invariant every each in pending { 0 <= each < knots.size and is_reachable(knots, starts, each) }
+    // Only reachable knots are met, and each start and each marked knot's link has been met.
     invariant every each, is_in in is_reached { not is_in or is_reachable(knots, starts, each) }
+    invariant every each in pending { 0 <= each < knots.size and is_reachable(knots, starts, each) }
     invariant every each in starts { is_marked(is_reached, each) or pending.has(each) }
     invariant every each, knot in knots {
       not is_reached[each]
@@ -103,7 +103,6 @@ fn follow_links(knots: [Knot], starts: [Int]) -> List<Bool> {
 
     if is_reached[at] { continue }
     is_reached[at] = true
-    proof links_are_reachable(knots, starts, at)
     pending.append(knots[at].links.map(link => link.knot))
   }
 

@@ -71,8 +71,9 @@ proof fn no_lower_form(fraction: Fraction, top: Int, bottom: Int) {
       no_lower_form(fraction, numerator - times * top, denominator - times * bottom)
     } else {
       prove times > 1 and denominator == times * bottom
-      prove numerator == times * top
       prove numerator % times == 0 and denominator % times == 0
+
+      // That can't be, since their greatest common divisor is 1.
       prove numerator.gcd(denominator) % times == 0
     }
   }

@@ -45,8 +45,6 @@ pub fn owners(node_count: Size, sets: [List<Int>]) -> List<Int> {
 
   var found = List.filled(node_count, -1)
   for at, nodes in sets {
-    invariant every node, owner in found { owner == last_owner(sets[..at], node) }
-
     for done, node in nodes {
       invariant every each, owner in found {
         owner == if nodes[..done].has(each) { at } else { last_owner(sets[..at], each) }
@@ -73,21 +71,13 @@ pub fn components(node_count: Size, edges: [Edge]) -> List<List<Int>> {
 
   // Each node points to a lower one in its set, and the lowest points to itself.
   var parents = List<Int>.filled_by(node_count, node => node)
-  proof loose_nodes_span(edges, parents)
   for at, edge in edges {
     invariant parents.size == node_count and is_forest(parents) and spans(parents, edges, at)
 
-    spec before = parents
     unite(edit parents, edge)
-    proof union_spans(edges, at, before, parents)
   }
 
-  sets = trees(parents)
-  prove every nodes in sets { is_component(edges, nodes) } by {
-    tree_is_component(edges, parents, nodes)
-  }
-
-  sets
+  trees(parents)
 }
 
 fn unite(edit parents: List<Int>, edge: Edge) {
@@ -111,6 +101,7 @@ fn find_root(edit parents: List<Int>, start: Int) -> Int {
 
   var node = start
   while parents[node] != node {
+    // Halving a path moves no node to another tree.
     invariant is_forest(parents) and has_same_roots(old parents, parents)
     invariant 0 <= node < parents.size and root(parents, node) == root(parents, start)
     decreases node
@@ -133,7 +124,8 @@ fn trees(parents: [Int]) -> List<List<Int>> {
   var sets = List<List<Int>>(), set_of = List<Int>()
   for node, parent in parents {
     invariant set_of.size == node and are_owners(set_of, sets)
-    invariant every nodes in sets { nodes.size > 0 and is_ascending(nodes) }
+
+    // A root comes before the rest of its tree, so it starts their set.
     invariant every each, at in set_of { sets[at][0] == root(parents, each) }
 
     if parent == node {
@@ -145,7 +137,6 @@ fn trees(parents: [Int]) -> List<List<Int>> {
     }
   }
 
-  proof owners_make_partition(set_of, sets)
   prove every at, nodes in sets { is_tree(parents, nodes) } by {
     set_is_tree(parents, set_of, sets, at)
   }

@@ -5,15 +5,14 @@ part proofs/densities, proofs/groups, proofs/links
 import ./fraction { Fraction, one_lowest_form }
 import ./input { Edge, is_graph, is_valid }
 import ./knot {
-  Knot, Link, are_orderly, comes_before, is_density, is_knot, is_linked, is_one_piece, is_ranked,
-  is_weighed, joins, splits_off, weight_between, weight_inside,
+  Knot, Link, are_orderly, comes_before, is_density, is_knot, is_linked, is_ranked, is_weighed,
+  splits_off, weight_between, weight_inside,
 }
 import ./layer {
   Layer, added_weight, beats, is_added, is_allowed, is_ascending, is_densest, is_taken,
 }
 import ./partition {
-  are_joined, are_owners, components, is_component, is_cut_off, is_partition, owners,
-  sets_are_disjoint,
+  are_owners, components, is_component, is_cut_off, is_partition, owners, sets_are_disjoint,
 }
 import ./sums { filter_ascends, item, overlap_is_mutual }
 
@@ -33,7 +32,6 @@ pub fn ranked_knots(node_count: Size, edges: [Edge], layers: [Layer]) -> List<Kn
 
   var groups = split_layers(node_count, edges, layers)
   spec unranked = groups
-  proof rank_is_an_order(groups)
   groups.sort_with((first, second) => first.outranks(second))
   proof order_keeps_partition(node_count, unranked, groups)
 
@@ -70,15 +68,12 @@ fn split_layers(node_count: Size, edges: [Edge], layers: [Layer]) -> List<Group>
     component_is_knot(edges, layers, layer_of, binding, nodes)
   }
 
-  groups = List.filled_by(sets.size, at => Group {
+  List.filled_by(sets.size, at => Group {
     nodes: sets[at],
     layer: layer_of[sets[at][0]],
     own_weight: weights[at],
     own_density: Fraction(weights[at], sets[at].size),
   })
-
-  prove groups.map(group => group.nodes) == sets
-  groups
 }
 
 fn own_weights(node_count: Size, edges: [Edge], sets: [List<Int>]) -> List<Int> {

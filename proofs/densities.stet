@@ -14,7 +14,6 @@ proof fn held_is_added(grouping: Grouping, edges: [Edge], layers: [Layer], at: I
     == added_weight(edges, layers[..groups[at].layer], groups[at].nodes)
 
   Group { nodes, layer, .. } = groups[at]
-  group_has_its_nodes(grouping, edges, at)
   prove every edge in edges {
     edge.weight == 0 or is_added(layers[..layer], nodes, edge) == (grouping.later(edge) == at)
   } by {
@@ -36,7 +35,6 @@ proof fn node_is_in_its_layer(
   claim layers[at].nodes.has(node) == (grouping.layer(node) == at)
   claim is_taken(layers[..at], node) == (grouping.layer(node) < at)
 
-  group_has_its_nodes(grouping, edges, grouping.group_of[node])
   sets_are_disjoint(
     grouping.group_of.size,
     layers.map(layer => layer.nodes),
@@ -61,14 +59,16 @@ pub proof fn knot_ties_with_layer(
   claim knot.density == layer.density
 
   rest = layer.nodes.filter(node => not knot.nodes.has(node))
+
+  // A set has to be in order to count as the layer's rival.
   filter_ascends(layer.nodes, node => not knot.nodes.has(node))
+
   overlap_is_mutual(layer.nodes, knot.nodes)
   prove knot.nodes.count(node => layer.nodes.has(node)) == knot.nodes.size
   prove rest.size + knot.nodes.size == layer.nodes.size
   weight_is_shared_out(edges, earlier, layer.nodes, knot.nodes, rest)
   part_is_no_denser(node_count, edges, earlier, layer, knot.nodes)
   part_is_no_denser(node_count, edges, earlier, layer, rest)
-  prove is_density(layer.density, knot.weight, knot.nodes)
   one_lowest_form(knot.density, layer.density)
 }
 

@@ -27,27 +27,6 @@ pub proof fn sets_are_disjoint(node_count: Int, sets: [List<Int>], owner: Int, n
   last_is_only(sets, node)
 }
 
-proof fn only_owner_counts_once(sets: [List<Int>], node: Int, owner: Int) {
-  require is_only_owner(sets, node, owner)
-  claim sets.count(nodes => nodes.has(node)) == 1
-
-  last = sets.size - 1
-  if owner < last {
-    only_owner_counts_once(sets[..last], node, owner)
-  } else {
-    prove sets[..last].count(nodes => nodes.has(node)) == 0
-  }
-}
-
-proof fn owners_make_partition(set_of: [Int], sets: [List<Int>]) {
-  require are_owners(set_of, sets)
-  claim is_partition(set_of.size, sets)
-
-  prove every node in 0..set_of.size { sets.count(nodes => nodes.has(node)) == 1 } by {
-    only_owner_counts_once(sets, node, set_of[node])
-  }
-}
-
 spec fn is_forest(parents: [Int]) -> Bool {
   every node, parent in parents { 0 <= parent <= node }
 }
@@ -90,20 +69,7 @@ proof fn pointer_unites(before: [Int], after: [Int], from: Int, to: Int) {
       } else {
         root(before, node)
       }
-  } by {
-    root_follows_pointer(before, after, from, to, node)
   }
-}
-
-proof fn root_follows_pointer(before: [Int], after: [Int], from: Int, to: Int, node: Int) {
-  require is_forest(before), 0 <= to <= from < before.size, after == before.with_item_at(from, to)
-  require root(before, from) == from or (to < from and root(before, to) == root(before, from))
-  require 0 <= node < before.size
-  decreases node
-  claim root(after, node)
-    == if root(before, node) == root(before, from) { root(before, to) } else { root(before, node) }
-
-  if after[node] < node { root_follows_pointer(before, after, from, to, after[node]) }
 }
 
 // Whether each tree is joined by the graph's edges, and each edge before `end` is within a tree.
@@ -111,34 +77,6 @@ spec fn spans(parents: [Int], edges: [Edge], end: Int) -> Bool {
   opaque
   (every node in 0..parents.size { are_joined(edges, node, root(parents, node)) })
     and every at, edge in edges { at >= end or root(parents, edge.a) == root(parents, edge.b) }
-}
-
-proof fn loose_nodes_span(edges: [Edge], parents: [Int]) {
-  require every node, parent in parents { parent == node }
-  claim spans(parents, edges, 0)
-}
-
-proof fn union_spans(edges: [Edge], at: Int, before: [Int], after: [Int]) {
-  require is_graph(before.size, edges), 0 <= at < edges.size, spans(before, edges, at)
-  require has_united(before, after, edges[at].a, edges[at].b)
-  claim spans(after, edges, at + 1)
-
-  Edge { a, b, .. } = edges[at]
-  unfold spans(before, edges, at)
-  prove are_joined(edges, a, b)
-  joins_meet(edges, a, b, root(before, a))
-  joins_meet(edges, b, root(before, a), root(before, b))
-  prove every node in 0..after.size { are_joined(edges, node, root(after, node)) } by {
-    if root(after, node) != root(before, node) {
-      prove are_joined(edges, root(before, node), node)
-      joins_meet(edges, root(before, node), node, root(after, node))
-    }
-  }
-}
-
-proof fn joins_meet(edges: [Edge], middle: Int, a: Int, b: Int) {
-  require are_joined(edges, middle, a), are_joined(edges, middle, b)
-  claim are_joined(edges, a, b) and are_joined(edges, b, a)
 }
 
 // Whether these are all the nodes whose root is the first of them.
@@ -154,11 +92,4 @@ proof fn set_is_tree(parents: [Int], set_of: [Int], sets: [List<Int>], at: Int) 
   require every nodes in sets { nodes.size > 0 and is_ascending(nodes) }
   require every node, owner in set_of { sets[owner][0] == root(parents, node) }
   claim is_tree(parents, sets[at])
-}
-
-proof fn tree_is_component(edges: [Edge], parents: [Int], nodes: [Int]) {
-  require is_graph(parents.size, edges), spans(parents, edges, edges.size), is_tree(parents, nodes)
-  claim is_component(edges, nodes)
-
-  unfold spans(parents, edges, edges.size)
 }

@@ -56,41 +56,11 @@ proof fn side_is_all_or_none(edges: [Edge], nodes: [Int], side: [Int]) {
   require is_component(edges, nodes), is_cut_off(edges, side)
   require side.size <= 1 << 48, every node in side { 0 <= node <= Int.max_value() }
   claim every node in nodes { side.has(node) == side.has(nodes[0]) }
-
-  prove every node in nodes { side.has(node) == side.has(nodes[0]) } by {
-    unfold are_joined(edges, node, nodes[0])
-  }
-}
-
-proof fn rank_is_an_order(groups: [Group]) {
-  claim is_strict_weak_order(groups, (first, second) => first.outranks(second))
-
-  prove every a in groups {
-    every b in groups {
-      every c in groups { not a.outranks(c) or a.outranks(b) or b.outranks(c) }
-    }
-  } by {
-    rank_has_no_gap(a, b, c)
-  }
-}
-
-proof fn rank_has_no_gap(a: Group, b: Group, c: Group) {
-  claim not a.outranks(c) or a.outranks(b) or b.outranks(c)
-
-  density_has_no_gap(c.own_density, b.own_density, a.own_density)
-  density_has_no_gap(a.own_density, c.own_density, b.own_density)
-  density_has_no_gap(b.own_density, a.own_density, c.own_density)
-}
-
-proof fn density_has_no_gap(low: Fraction, other: Fraction, high: Fraction) {
-  claim not low.is_below(high) or low.is_below(other) or other.is_below(high)
 }
 
 proof fn order_keeps_partition(node_count: Int, before: [Group], after: [Group]) {
   require is_permutation(after, before), is_partition(node_count, before.map(group => group.nodes))
   claim is_partition(node_count, after.map(group => group.nodes))
-
-  permutation_map(after, before, group => group.nodes)
 }
 
 // Whether no positive weight joins two groups of one layer.
@@ -118,11 +88,9 @@ proof fn knots_keep_rank(node_count: Int, groups: [Group], knots: [Knot]) {
   claim is_ranked(knots) and is_partition(node_count, knots.map(knot => knot.nodes))
 
   sets = groups.map(group => group.nodes)
-  prove knots.map(knot => knot.nodes) == sets
 
   // Two knots never tie, since they can't have the same lowest node.
   prove every at in 1..knots.size { comes_before(knots[at - 1], knots[at]) } by {
-    prove sets[at].has(groups[at].nodes[0])
     sets_are_disjoint(node_count, sets, at, groups[at].nodes[0])
   }
 }

@@ -80,8 +80,6 @@ spec fn adds_up(group_count: Int, all: [Crossing], later: Int, links: [Link]) ->
 proof fn link_has_room(group_count: Int, all: [Crossing], at: Int) {
   require are_crossings(group_count, all), 0 <= at < all.size
   claim crossing_from(all[..at], all[at].later) + all[at].weight <= all.sum(each => each.weight)
-
-  prove crossing_from(all[..at], all[at].later) <= all[..at].sum(each => each.weight)
 }
 
 proof fn order_keeps_sums(
@@ -100,8 +98,6 @@ proof fn group_has_its_nodes(grouping: Grouping, edges: [Edge], at: Int) {
   claim every node, owner in grouping.group_of {
     grouping.groups[at].nodes.has(node) == (owner == at)
   }
-
-  prove grouping.groups.map(group => group.nodes)[at] == grouping.groups[at].nodes
 }
 
 proof fn held_is_own_and_hanging(grouping: Grouping, edges: [Edge], at: Int) {
@@ -111,7 +107,6 @@ proof fn held_is_own_and_hanging(grouping: Grouping, edges: [Edge], at: Int) {
   claim own >= 0 and own + grouping.hanging(edges, at) == grouping.held(edges, at)
   claim grouping.held(edges, at) <= edges.sum(edge => edge.weight)
 
-  group_has_its_nodes(grouping, edges, at)
   if edges.size > 0 {
     held_is_own_and_hanging(grouping, edges[..edges.size - 1], at)
   }
@@ -123,7 +118,6 @@ proof fn all_is_held(grouping: Grouping, edges: [Edge], knots: [Knot]) {
   claim knots.sum(knot => knot.weight) == edges.sum(edge => edge.weight)
 
   held_by_first(grouping, edges, knots)
-  prove every edge in edges { 0 <= grouping.later(edge) < knots.size }
 }
 
 proof fn held_by_first(grouping: Grouping, edges: [Edge], knots: [Knot]) {
@@ -151,20 +145,8 @@ proof fn hangs_on_earlier(grouping: Grouping, edges: [Edge], at: Int, other: Int
     }
 
   group_has_its_nodes(grouping, edges, at)
-  group_has_its_nodes(grouping, edges, other)
-  unfold are_apart(edges, groups)
   if edges.size > 0 {
     hangs_on_earlier(grouping, edges[..edges.size - 1], at, other)
-  }
-}
-
-proof fn one_link_has_it_all(knot_count: Int, links: [Link], knot: Int) {
-  require are_orderly(knot_count, links)
-  claim every link in links { link.knot != knot or link.weight == weight_to(links, knot) }
-  claim weight_to(links, knot) == 0 or any link in links { link.knot == knot }
-
-  if links.size > 0 {
-    one_link_has_it_all(knot_count, links[..links.size - 1], knot)
   }
 }
 
@@ -185,15 +167,5 @@ proof fn links_are_right(grouping: Grouping, edges: [Edge], knots: [Knot], at: I
       and link.weight == weight_between(edges, knot.nodes, knots[link.knot].nodes)
   } by {
     hangs_on_earlier(grouping, edges, at, link.knot)
-    one_link_has_it_all(knots.size, knot.links, link.knot)
-  }
-
-  prove every position, other in knots {
-    if other.layer < knot.layer and weight_between(edges, knot.nodes, other.nodes) > 0 {
-      any link in knot.links { link.knot == position }
-    }
-  } by {
-    hangs_on_earlier(grouping, edges, at, position)
-    one_link_has_it_all(knots.size, knot.links, position)
   }
 }

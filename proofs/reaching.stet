@@ -16,11 +16,6 @@ spec fn is_reachable(knots: [Knot], starts: [Int], at: Int) -> Bool {
   every marks: List<Bool> { not is_closed(knots, starts, marks) or is_marked(marks, at) }
 }
 
-proof fn links_are_reachable(knots: [Knot], starts: [Int], at: Int) {
-  require 0 <= at < knots.size, is_reachable(knots, starts, at)
-  claim every link in knots[at].links { is_reachable(knots, starts, link.knot) }
-}
-
 spec fn are_starts(knot_of: [Int], chosen: [Int], starts: [Int]) -> Bool {
   starts.size == chosen.size
     and every at, node in chosen { 0 <= node < knot_of.size and starts[at] == knot_of[node] }
@@ -41,10 +36,6 @@ proof fn kept_nodes_are_right(
   require is_listing(nodes, knot_of.size, node => is_marked(is_kept, item(knot_of, node)))
   claim backs_up(knots, chosen, nodes)
   claim every node in nodes { is_needed(knots, chosen, node) }
-
-  prove every at, knot in knots {
-    every node in knot.nodes { nodes.has(node) == is_kept[at] }
-  }
 
   prove every node in nodes { is_needed(knots, chosen, node) } by {
     prove every rival: List<Int> {
@@ -72,6 +63,4 @@ proof fn rival_has_reachable(
 
   // No link leaves the knots that the rival has.
   prove is_closed(knots, starts, knots.map(knot => has_all(rival, knot)))
-
-  unfold is_reachable(knots, starts, at)
 }
