@@ -1,5 +1,5 @@
 # densest
-A Stet package that finds the set of a graph's nodes with the most edge weight per node, exactly, and divides the rest into layers of falling density. It tests candidate densities with minimum cuts, in whole numbers throughout.
+A Stet package that finds the set of a graph's nodes with the most edge weight per node, exactly, and divides the rest into layers of falling density. It also ranks the separate knots in those layers, and extracts the part around a node. It tests candidate densities with minimum cuts, in whole numbers throughout.
 
 Add it to your program, where DIR is this folder:
 
@@ -33,13 +33,60 @@ demo/main.stet does the same for nodes that have names.
 |-|-|
 | `find(node_count, edges, forced = [])` | The densest set that has all the forced nodes, as a `Layer`. If several tie, it's their union. |
 | `layers(node_count, edges, forced = [])` | That set, then the densest set of the nodes that are left, and so on until none are. |
+| `knots(node_count, edges, forced = [])` | Every connected part of every layer, as a ranked list of `Knot`s. |
+| `extract(node_count, edges, chosen)` | The chosen nodes' knots, the knots that those link to, and so on, as one `Extract`. |
 
 A `Layer` has its `nodes` in ascending order, its `weight`, which includes its edges to earlier layers, and its `density`. That's a `Fraction` in lowest terms, with `numerator`, `denominator`, `is_below(other)` and `to_float()`.
 
-Nodes are numbered from 0. Edges are undirected, repeated ones add up, and one from a node to itself counts once. Both calls fail with a `Problem` if a node isn't in the graph, a weight is negative, or the weights add up to more than 2^63 - 1. `find` also fails on a graph with no nodes.
+Nodes are numbered from 0. Edges are undirected, repeated ones add up, and one from a node to itself counts once. Each call fails with a `Problem` if a node isn't in the graph, a weight is negative, or the weights add up to more than 2^63 - 1. `find` also fails on a graph with no nodes, and `extract` if no nodes are chosen.
+
+## Knots and extracts
+One layer can hold groups that have nothing to do with each other. Two nodes are in the same *knot* when a path of edges of positive weight joins them without leaving their layer.
+
+```stet
+import graphs/densest { Edge }
+
+fn main() {
+  // A heavy pair that node 2 hangs on, and two unrelated pairs that share a layer.
+  edges = [
+    Edge { a: 0, b: 1, weight: 20 },
+    Edge { a: 1, b: 2, weight: 7 },
+    Edge { a: 3, b: 4, weight: 6 },
+    Edge { a: 5, b: 6, weight: 6 },
+  ]
+
+  // [0, 1] at 10, [3, 4] at 3, [5, 6] at 3, and then [2] at 0, which hangs on knot 0 by 7
+  for knot in densest.knots(7, edges) {
+    Console.print("{knot.nodes} at {knot.own_density}")
+    for link in knot.links { Console.print("  hangs on knot {link.knot} by {link.weight}") }
+  }
+
+  hanging = densest.extract(7, edges, chosen: [2])
+  Console.print("{hanging.nodes} at {hanging.density}")  // [0, 1, 2] at 9
+
+  pair = densest.extract(7, edges, chosen: [3])
+  Console.print("{pair.nodes} at {pair.density}")  // [3, 4] at 3
+
+  best = densest.find(7, edges, forced: [3])
+  Console.print("{best.nodes} at {best.density}")  // [0, 1, 2, 3] at 27/4
+}
+```
+
+**Choose a node** to see the group that it's in, and what that group hangs on. Choosing doesn't change the layers. **Force a node** when the answer has to include it, and you want the densest set that does. That changes the layers, and may give you a far-off dense set plus your node, as it does for node 3 above.
+
+| A `Knot`'s field | What it holds |
+|-|-|
+| `nodes`, `layer` | Its nodes in ascending order, and its layer's position, from 0. |
+| `own_weight`, `own_density` | The weight of the edges with both ends in it, and that divided by its size. |
+| `links` | A `Link` for each knot of an earlier layer that it shares positive weight with. A link has that `knot`'s position in the list, from 0, and the total `weight` between the two. They're in ascending order of position. |
+| `weight`, `density` | Its own weight plus its links', and that divided by its size. |
+
+Knots are ranked by own density, highest first. Ties go to the earlier layer, and then to the knot with the lowest node. So a link may point further down the list.
+
+An `Extract` has its `nodes` in ascending order, the `weight` of all the edges among them, and its `density`.
 
 ## What you can rely on
-**These rules are proved,** for `find` and `layers` on every input.
+**These rules are proved,** on every input. The first two cover all four calls.
 - A valid graph gets an answer: the call ends, and doesn't panic or overflow.
 - A call fails only for the reasons above, and such input never gets an answer. The `Problem` names a fault that the input really has, and it's the first in the order that NOTES.md gives.
 - The first layer has every forced node, and no set that has them all is denser.
@@ -47,25 +94,33 @@ Nodes are numbered from 0. Edges are undirected, repeated ones add up, and one f
 - Any set that ties with a layer is part of it.
 - Each layer's weight is right, and its density is exactly that weight divided by its size.
 - `layers` puts every node in exactly one layer, and the densities strictly fall, with or without forced nodes.
+- `knots` puts every node in exactly one knot, which is part of the layer that it names. A knot is all in one piece, and no positive weight joins two knots of one layer.
+- Each knot's weights, densities, links and rank are as described above, and every edge's weight is counted exactly once, in an own weight or a link.
+- Without forced nodes, each knot's density is exactly its layer's.
+- An extract has the chosen nodes' knots, all that their links lead to, and nothing else. Its weight and density are right.
 
-The proofs don't say how long a call takes or how much memory it needs. A graph that's too large for memory stops the program, and doesn't give a `Problem`. Each node takes about 70 bytes even if it has no edges, so number your nodes without large gaps, as the demo does. Each answer is also checked as it's made, in linear time, against the flows that the search leaves. That check is proved to pass.
+The proofs don't say how long a call takes or how much memory it needs. A graph that's too large for memory stops the program, and doesn't give a `Problem`. Each node takes about 70 bytes even if it has no edges, or about 230 in `knots` and `extract`, so number your nodes without large gaps, as the demo does. The layers are also checked as they're made, in linear time, against the flows that the search leaves. That check is proved to pass.
 
-**These are only tested:** the wording of each `Problem`, how a `Fraction` is printed or turned into a float, and speed. There are limits on processor time for six paths and trees of 500,000 nodes, five long graphs with cycles of 200,000, and sixteen random patterns of 150,000. Other graphs may be slower.
+**These are only tested.**
+- An extract stands by itself. If you keep only its nodes, renumbered in order, and the edges among them, you get the same knots, with the same weights and densities. Layers and links are renumbered too. That's tried on random graphs of up to 60 nodes, and sixteen shapes of 300.
+- The wording of each `Problem`, and how a `Fraction` is printed or turned into a float.
+- Speed. There are limits on processor time for six paths and trees of 500,000 nodes, five long graphs with cycles of 200,000, and sixteen random patterns of 150,000. `knots` and `extract` have them for five graphs of 200,000. Other graphs may be slower.
 
-The tests also compare the package with trying every set, on all simple graphs of five nodes and on random weighted ones of up to nine. They run it on sixteen shapes of 50,000 nodes, with and without forced nodes, and with weights that add up to exactly the limit.
+The tests also compare the package with trying every set, on all simple graphs of five nodes and on random weighted ones of up to nine. They run `find` and `layers` on sixteen shapes of 50,000 nodes, with and without forced nodes, and with weights that add up to exactly the limit.
 
-`stet add` takes about half a minute the first time. It proves only some of the claims again on your machine, and `stet prove deps` proves them all. It counts 3 guards and 7 loops as unproved, and says that claims may rule those out. To use the claims that do, write `claim never panics` and `claim terminates` on your function that calls the package. A program that says `must not panic` or `must terminate` can't use it yet.
+`stet add` takes about a minute the first time. It proves only some of the claims again on your machine, and `stet prove deps` proves them all. It counts 5 guards and 9 loops as unproved, and says that claims may rule those out. To use the claims that do, write `claim never panics` and `claim terminates` on your function that calls the package. A program that says `must not panic` or `must terminate` can't use it yet.
 
 | To read | See |
 |-|-|
-| The claims, and the terms that they use | densest.stet, layer.stet and input.stet |
+| The claims, and the terms that they use | densest.stet, layer.stet, knot.stet, extract.stet, partition.stet and input.stet |
 | Why an answer that passes the check is right | evidence.stet and its parts in proofs/ |
 | Why the flow ends in a minimum cut | cut.stet, its parts and trial.stet |
 | Why the search ends and passes the check | search.stet and its parts |
+| Why the knots and extracts are right | partition.stet, ranking.stet, extract.stet and their parts |
 | A file's code without its proofs | `stet doc FILE --code` |
 
 ## Speed
-bench/main.stet gave these times on one core, for a million nodes. Its memory peaked at 850 MB.
+bench/main.stet gave these times on one core, for a million nodes. Its memory peaked at 900 MB.
 
 | Graph | Edges | `find` | `layers` |
 |-|-:|-:|-:|
@@ -75,5 +130,7 @@ bench/main.stet gave these times on one core, for a million nodes. Its memory pe
 | Paths and trees, with no repeated edges | 1 million | up to 0.5 s | up to 2.6 s |
 | Paths with repeated or extra edges, a ladder and a fan | up to 2 million | up to 33 s | up to 35 s |
 | A long, thin ribbon of even density | 3 million | 39 s | 38 s |
+
+`knots` and `extract` run `layers`, and then need up to about a second more for a million nodes, even if each is a knot.
 
 Long graphs of nearly even density are the slowest, since weight has to flow from end to end. From half a million nodes to four million, a ladder, a fan and a path with repeated edges took 7 to 14 times as long.

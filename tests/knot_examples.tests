@@ -125,3 +125,9 @@ test "a fault in the graph is reported ahead of one in the choice" {
   expect_no_extract(2, edges_of([(0, 1, -2)]), chosen, "edge 0 has the negative weight -2")
   expect densest.extract(2, edges_of([(0, 1, Int.max_value()), (0, 1, 1)]), chosen) fails :too_heavy
 }
+
+test "choosing a node shows its group, where forcing it gives a far-off one" {
+  edges = edges_of([(0, 1, 20), (1, 2, 7), (3, 4, 6), (5, 6, 6)])
+  expect row(densest.extract(7, edges, chosen: [3])) == "[3, 4] | 6 | 3"
+  expect densest.find(7, edges, forced: [3]).nodes == [0, 1, 2, 3]
+}
