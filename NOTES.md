@@ -1,7 +1,7 @@
 # Notes
 
 ## Open questions about the spec
-None.
+- **What if a limit leaves out a knot that a higher-ranked one hangs on?** A link can point down the ranking, so only leaving knots out from the bottom, as the ticket for limits says, can break rule 11. That ticket doesn't name the rule, so it's kept: whatever hangs on a knot that's left out goes too. With the edges 0-1:20, 1-2:7, 2-3:2 and 3-4:6, the knots are ranked [0, 1], [3, 4], [2]. For node 3 and a limit of 4, the extract is [0, 1]. The ticket's words give [0, 1, 3, 4], where [3, 4] would weigh 6 and not 8. The answers differ only where rule 11 would break, but there a report loses a tight group that had room. Should rule 11 give way for an extract that's been cut down?
 
 ## Rules that must always hold
 1. No set that has my forced nodes is denser than the one that I'm given, and that one has them all.
@@ -9,12 +9,15 @@ None.
 3. When several sets tie for densest, I get their union.
 4. Each later layer is the densest part of what was left, with ties united in the same way.
 5. Every node is in exactly one layer, and the layers' densities strictly fall.
-6. A valid graph always gets an answer, with no refusal, panic or hang, and an invalid one never does.
+6. A valid graph always gets an answer, with no refusal, panic or hang, and an invalid one never does. The one exception is an extract whose limit leaves nothing of it, which is refused.
 7. A refusal names a fault that my input really has.
 8. Every node is in exactly one knot, and every edge's weight is counted exactly once, in a knot's own weight or in a link.
 9. A knot is all in one piece, and no positive weight joins two knots of one layer.
 10. Without forced nodes, each knot's density is exactly its layer's.
 11. An extract stands by itself. If I keep only its nodes, renumbered in order, and the edges among them, I get the same knots for those nodes, with the same weights and densities.
+12. An extract never has more nodes than its limit, and has each knot whole or not at all.
+13. A limit never adds a node, and one that the extract already meets changes nothing.
+14. Each chosen node is either in the extract or listed as left out, and never both.
 
 ## Other rules
 - A graph with no nodes has no layers and no knots.
@@ -22,6 +25,8 @@ None.
 - Forced nodes all go in the first layer, and count toward its size.
 - Forced or chosen nodes can be given in any order, and one that's given twice counts once.
 - Knots are ranked by own density, highest first. Ties go to the earlier layer, and then to the knot with the lowest node.
-- An extract has the chosen nodes' knots, and those that their links lead to, however many links away. It has nothing else.
+- Without a limit, an extract has the chosen nodes' knots, and those that their links lead to, however many links away. It has nothing else.
+- An extract that's over its limit loses whole knots, from the bottom of the whole graph's ranking up, until it fits. Then it loses each knot whose links lead to one that's gone. Holding a chosen node doesn't protect a knot, and none is put back to fill spare room.
+- The chosen nodes that were left out are listed in ascending order, each once.
 - If the input has several faults, the first bad edge is reported, then the total weight, and then the first bad forced node. Within an edge, `a` comes first, then `b`, and then its weight. `find` only says that there are no nodes if nothing else is wrong.
-- `extract` reports the first bad edge, then the total weight, then the first bad chosen node, and then an empty choice, even if the graph has no nodes.
+- `extract` reports the first bad edge, then the total weight, then the first bad chosen node, and then an empty choice, even if the graph has no nodes. A limit that leaves nothing comes after all of those.
