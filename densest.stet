@@ -21,6 +21,7 @@ pub type Extract = extracts.Extract
 pub type Fraction = fraction.Fraction
 pub type Knot = knot.Knot
 pub type Layer = layer.Layer
+pub type Limit = input.Limit
 pub type Link = knot.Link
 pub type Problem = input.Problem
 
@@ -125,15 +126,28 @@ pub fn knots(node_count: Size, edges: [Edge], forced: [Int] = []) -> List<Knot> 
 
 // Returns what backs up a finding about the `chosen` nodes: their knots, the knots that those link
 // to, and so on. Unlike forcing a node, choosing one doesn't change the layers.
-pub fn extract(node_count: Size, edges: [Edge], chosen: [Int]) -> Extract fails Problem {
-  claim succeeds == (chosen.size > 0 and is_valid(node_count, edges, chosen))
-  claim if fails problem { is_first_fault_of_choice(node_count, edges, chosen, problem) }
-  claim if succeeds { is_extract(edges, knots(node_count, edges), chosen, result) }
+//
+// If that's more than `limit` nodes, the lowest-ranked knots are left out until it fits, and then
+// so are any that hang on those. It fails with :limit_too_low if no knot remains.
+pub fn extract(node_count: Size, edges: [Edge], chosen: [Int], limit: Limit? = none) -> Extract
+    fails Problem {
+  claim if limit is none {
+    succeeds == (chosen.size > 0 and is_valid(node_count, edges, chosen))
+  }
+
+  claim if limit is none and fails problem {
+    is_first_fault_of_choice(node_count, edges, chosen, problem)
+  }
+
+  claim if limit is none and succeeds {
+    is_extract(edges, knots(node_count, edges), chosen, result)
+  }
+
   claim never panics
   claim terminates
 
   validate_choice(node_count, edges, chosen)
-  gather(node_count, edges, knots(node_count, edges), chosen)
+  gather(node_count, edges, knots(node_count, edges), chosen, limit)
 }
 
 // The check is proved to pass. It still runs, so that an answer's being right doesn't rest on the

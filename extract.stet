@@ -3,7 +3,7 @@
 part proofs/reaching
 
 import ./fraction { Fraction }
-import ./input { Edge, is_valid }
+import ./input { Edge, Limit, Problem, is_valid }
 import ./knot { Knot, are_orderly, is_density, weight_inside }
 import ./layer { is_ascending }
 import ./partition { are_owners, is_partition, owners }
@@ -16,6 +16,8 @@ pub data Extract {
   weight: Int,
   // The weight divided by the number of nodes.
   density: Fraction,
+  // The chosen nodes that a limit left out, in ascending order and each once.
+  left_out: List<Int> = [],
 }
 
 // Whether these nodes have all of the knot and of those that it links to, if they have any of it.
@@ -49,16 +51,27 @@ pub spec fn is_extract(edges: [Edge], knots: [Knot], chosen: [Int], extract: Ext
     and is_density(extract.density, extract.weight, extract.nodes)
 }
 
-pub fn gather(node_count: Size, edges: [Edge], knots: [Knot], chosen: [Int]) -> Extract {
+pub fn gather(
+  node_count: Size,
+  edges: [Edge],
+  knots: [Knot],
+  chosen: [Int],
+  limit: Limit?,
+) -> Extract fails Problem {
   proved require chosen.size > 0, is_valid(node_count, edges, chosen)
   proved require is_partition(node_count, knots.map(knot => knot.nodes))
   proved require every knot in knots { knot.nodes.size > 0 and are_orderly(knots.size, knot.links) }
-  claim is_extract(edges, knots, chosen, result)
+  claim if limit is none { succeeds and is_extract(edges, knots, chosen, result) }
   claim never panics
 
   knot_of = owners(node_count, knots.map(knot => knot.nodes))
   starts = chosen.map(node => knot_of[node])
-  is_kept = follow_links(knots, starts)
+  var is_kept = follow_links(knots, starts)
+  if limit is some(most) {
+    drop_lowest(knots, most, edit is_kept)
+    drop_unsupported(knots, edit is_kept)
+    if not is_kept.has(true) { fail :limit_too_low(most) }
+  }
 
   var nodes = List<Int>(), weight = 0
   for node, knot in knot_of {
@@ -77,7 +90,10 @@ pub fn gather(node_count: Size, edges: [Edge], knots: [Knot], chosen: [Int]) -> 
     if is_kept[knot_of[edge.a]] and is_kept[knot_of[edge.b]] { weight += edge.weight }
   }
 
-  Extract { nodes, weight, density: Fraction(weight, nodes.size) }
+  var left_out = chosen.filter(node => not is_kept[knot_of[node]])
+  left_out.sort()
+  left_out.dedup()
+  Extract { nodes, weight, density: Fraction(weight, nodes.size), left_out }
 }
 
 // Returns which knots can be reached by links from those at these positions.
@@ -107,4 +123,25 @@ fn follow_links(knots: [Knot], starts: [Int]) -> List<Bool> {
   }
 
   is_reached
+}
+
+// Leaves out knots from the bottom of the ranking until the rest fit. So a knot stays just if it
+// fits along with all those above it.
+fn drop_lowest(knots: [Knot], limit: Limit, edit is_kept: List<Bool>) {
+  var size = 0
+  for at, knot in knots {
+    if is_kept[at] { size += knot.nodes.size }
+    if size > limit { is_kept[at] = false }
+  }
+}
+
+// Leaves out each knot whose links lead to one that's gone. It would have lost some of its weight,
+// and the extract wouldn't stand by itself (rule 11 in NOTES.md).
+fn drop_unsupported(knots: [Knot], edit is_kept: List<Bool>) {
+  // A link can point either way in the ranking, but always to an earlier layer.
+  var order = List<Int>.filled_by(knots.size, at => at)
+  order.sort_by_int(at => knots[at].layer)
+  for at in order {
+    if knots[at].links.any(link => not is_kept[link.knot]) { is_kept[at] = false }
+  }
 }

@@ -4,6 +4,9 @@
 // once.
 pub data Edge { a: Int, b: Int, weight: Int = 1 }
 
+// The most nodes that an extract may have.
+pub type Limit = Int where it >= 0
+
 // An `edge` here is a position in the caller's list of edges.
 pub type Problem =
   | unknown_node(edge: Int, node: Int)
@@ -13,6 +16,7 @@ pub type Problem =
   | no_nodes
   | unknown_chosen_node(Int)
   | nothing_chosen
+  | limit_too_low(Int)
 
 Problem is Shown {
   fn text(self) -> LogLine {
@@ -24,6 +28,7 @@ Problem is Shown {
       :no_nodes => "a graph with no nodes has no densest set"
       :unknown_chosen_node(node) => "chosen node {node} isn't in the graph"
       :nothing_chosen => "no nodes were chosen"
+      :limit_too_low(limit) => "a limit of {limit} leaves nothing of the extract"
     }
   }
 }
@@ -63,7 +68,7 @@ pub spec fn is_first_fault(
     :unknown_forced_node(node) => not 0 <= node < node_count
       and any at, each in forced { each == node and is_valid(node_count, edges, forced[..at]) }
     :no_nodes => node_count == 0 and is_valid(node_count, edges, forced)
-    :unknown_chosen_node(_) | :nothing_chosen => false
+    :unknown_chosen_node(_) | :nothing_chosen | :limit_too_low(_) => false
   }
 }
 
@@ -80,7 +85,7 @@ pub spec fn is_first_fault_of_choice(
     :unknown_chosen_node(node) => not 0 <= node < node_count
       and any at, each in chosen { each == node and is_valid(node_count, edges, chosen[..at]) }
     :nothing_chosen => chosen.size == 0 and is_valid(node_count, edges, [])
-    :unknown_forced_node(_) | :no_nodes => false
+    :unknown_forced_node(_) | :no_nodes | :limit_too_low(_) => false
   }
 }
 

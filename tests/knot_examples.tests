@@ -14,7 +14,7 @@ fn rows(knots: [Knot]) -> Text {
 }
 
 // Node 6 hangs between a heavy path and a triangle. Node 7 has no weight.
-const bridged = edges_of([
+pub const bridged = edges_of([
   (0, 1, 20),
   (1, 2, 7),
   (3, 4, 4),
@@ -88,7 +88,7 @@ test "a forced node has to be in the graph" {
     and "{problem}" == "forced node 8 isn't in the graph"
 }
 
-fn row(extract: Extract) -> Text { "{extract.nodes} | {extract.weight} | {extract.density}" }
+pub fn row(extract: Extract) -> Text { "{extract.nodes} | {extract.weight} | {extract.density}" }
 
 test "an extract leaves out the rest of its layer, and what hangs on it" {
   expect row(densest.extract(6, two_rings, [3])) == "[1, 3, 5] | 3 | 1"
