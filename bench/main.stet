@@ -8,6 +8,7 @@ fn main() -> u8 {
     return 2
   }
 
+  all_nodes = List<Int>.filled_by(node_count, node => node)
   for shape in Shape.all {
     edges = shape.edges(node_count)
     start = Clock.monotonic()
@@ -19,11 +20,14 @@ fn main() -> u8 {
     ranked = Clock.monotonic()
     extract = densest.extract(node_count, edges, [node_count / 2])
     extracted = Clock.monotonic()
+    limited = densest.extract(node_count, edges, all_nodes, limit: best.nodes.size)
+    trimmed = Clock.monotonic()
     Console.print("{shape.name}, with {edges.size} edges")
     Console.print("  find: {best.nodes.size} nodes in {(found - start).ms()} ms")
     Console.print("  layers: {layers.size} in {(divided - found).ms()} ms")
     Console.print("  knots: {knots.size} in {(ranked - divided).ms()} ms")
     Console.print("  extract: {extract.nodes.size} nodes in {(extracted - ranked).ms()} ms")
+    Console.print("  limited: {limited.left_out.size} left out in {(trimmed - extracted).ms()} ms")
     _ = Stdout.flush()
   }
 

@@ -6,7 +6,7 @@ import tasks
 const node_count = 200_000
 const limit = 20s
 
-type Case = chain | one_holds_all | one_hangs_on_all | long_knot | no_edges
+type Case = chain | climbing_chain | one_holds_all | one_hangs_on_all | long_knot | no_edges
 type Mistake { description: Text }
 
 fn main() -> u8 {
@@ -30,6 +30,7 @@ fn Case.run(self) {
   last = node_count - 1
   match self {
     :chain => try_chain()
+    :climbing_chain => try_climbing_chain()
     :one_holds_all => {
       spokes = List.filled_by(last, a => Edge { a, b: last })
       try_counts(spokes + [loop_at(last, 2)], knots: node_count, links: last, extracted: 1)
@@ -68,6 +69,31 @@ fn try_chain() {
   whole = Extract { nodes, weight: 20_000_100_000, density: Fraction(200_001, 2) }
   confirm(densest.extract(node_count, edges, [node_count - 1]) == whole, "the last node's extract")
   confirm(densest.extract(node_count, edges, nodes) == whole, "the extract for all the nodes")
+
+  half = Extract {
+    nodes: nodes[..100_000],
+    weight: 15_000_050_000,
+    density: Fraction(300_001, 2),
+    left_out: [node_count - 1],
+  }
+
+  confirm(densest.extract(node_count, edges, [node_count - 1], 100_000) == half, "the first half")
+
+  three = Extract { ..start, left_out: nodes[3..] }
+  confirm(densest.extract(node_count, edges, nodes, limit: 3) == three, "the limited extract")
+}
+
+// The same, but with loops that rank each node after the first above the one that it hangs on. So
+// leaving out the lowest knot takes all the others with it, except node 0.
+fn try_climbing_chain() {
+  var edges: List<Edge> = [loop_at(0, 2 * node_count)]
+  for a in 1..node_count {
+    edges.extend([Edge { a, b: a - 1, weight: 2 * (node_count - a) }, loop_at(a, a)])
+  }
+
+  last = node_count - 1
+  extract = densest.extract(node_count, edges, [last], limit: node_count - 1)
+  confirm(extract.nodes == [0] and extract.left_out == [last], "the limited extract")
 }
 
 fn try_counts(edges: [Edge], knots: Int, links: Int, extracted: Int) {

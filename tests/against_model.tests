@@ -13,6 +13,17 @@ fn expect_agreement(node_count: Size, edges: [Edge], forced: [Int] = []) {
   expect densest.extract(node_count, edges, chosen) == model.extract(node_count, edges, chosen)
 }
 
+fn expect_limits_to_agree(node_count: Size, edges: [Edge], chosen: [Int]) {
+  for limit in 0..=node_count {
+    if model.extract(node_count, edges, chosen, limit) is some(expected) {
+      expect densest.extract(node_count, edges, chosen, limit) == expected
+    } else {
+      expect densest.extract(node_count, edges, chosen, limit) fails :limit_too_low(given)
+        and given == limit
+    }
+  }
+}
+
 test "every simple graph of five nodes" {
   for chosen in 0..1 << 10 {
     var edges = List<Edge>(), bits = chosen
@@ -26,6 +37,7 @@ test "every simple graph of five nodes" {
     expect_agreement(5, edges)
     expect_agreement(5, edges, [2])
     expect_agreement(5, edges, [4, 0])
+    expect_limits_to_agree(5, edges, [4, 0, 2])
   }
 }
 
@@ -41,5 +53,17 @@ test "random graphs with loops and repeated edges" (seed: u64) {
     expect_agreement(node_count, edges)
     forced = List.filled_by(1 + rng.below(4), _ => rng.below(node_count))
     expect_agreement(node_count, edges, forced)
+    expect_limits_to_agree(node_count, edges, chosen: forced)
   }
+}
+
+// Weights that fall toward the leaves make many layers, and the loops rank them in another order.
+test "every limit, on random trees whose links often point down the ranking" (seed: u64) {
+  var rng = random.new(seed), edges: List<Edge> = [Edge { a: 0, b: 0, weight: 30 }]
+  for a in 1..8 {
+    edges.push(Edge { a, b: rng.below(a), weight: if rng.chance(0.2) { 0 } else { 3 * (8 - a) } })
+    edges.push(Edge { a, b: a, weight: rng.below(8) })
+  }
+
+  expect_limits_to_agree(8, edges, List.filled_by(1 + rng.below(6), _ => rng.below(8)))
 }

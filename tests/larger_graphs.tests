@@ -66,11 +66,12 @@ test "without forced nodes, each knot is as dense as its layer" {
 }
 
 test "an extract of each shape stands by itself" {
-  expect_to_stand_alone(300, each(Shape.all).edges(300), each([0], [299, 7, 150]))
+  edges = each(Shape.all).edges(300)
+  expect_to_stand_alone(300, edges, densest.extract(300, edges, each([0], [299, 7, 150])).nodes)
 }
 
 // Sparse graphs have many knots, and light weights put several in a layer.
-test "an extract of a random graph stands by itself" (seed: u64) {
+test "an extract of a random graph stands by itself, with any limit or none" (seed: u64) {
   var rng = random.new(seed)
   for heaviest in [1, 5, Int.max_value() / 120] {
     node_count = 1 + rng.below(60)
@@ -79,27 +80,46 @@ test "an extract of a random graph stands by itself" (seed: u64) {
     })
 
     chosen = List.filled_by(1 + rng.below(6), _ => rng.below(node_count))
-    expect_to_stand_alone(node_count, edges, chosen)
+    whole = densest.extract(node_count, edges, chosen).nodes
+    expect_to_stand_alone(node_count, edges, whole)
+    expect_limits_to_stand_alone(node_count, edges, chosen, whole)
+  }
+}
+
+// Tries each limit that leaves something. An extract may lose more knots than it takes to fit only
+// if those that fit wouldn't stand by themselves.
+fn expect_limits_to_stand_alone(node_count: Size, edges: [Edge], chosen: [Int], whole: [Int]) {
+  var fitting = densest.knots(node_count, edges).filter(knot => whole.has(knot.nodes[0]))
+  for limit in reverse fitting[0].nodes.size..whole.size {
+    if fitting.sum(knot => Int(knot.nodes.size)) > limit { _ = fitting.pop() }
+    nodes = densest.extract(node_count, edges, chosen, limit).nodes
+    expect_to_stand_alone(node_count, edges, nodes)
+
+    most = fitting.flat_map(knot => knot.nodes).sorted()
+    expect nodes == most
+      or knots_among(edges, most).map(knot => knot.weight) != fitting.map(knot => knot.weight)
   }
 }
 
 // The extract's own knots have to be the same in every way, once the gaps are closed in the
 // numbering of nodes, layers and knots.
-fn expect_to_stand_alone(node_count: Size, edges: [Edge], chosen: [Int]) {
-  nodes = densest.extract(node_count, edges, chosen).nodes
-  inside = edges.filter(edge => nodes.has(edge.a) and nodes.has(edge.b))
-  renumbered =
-    inside.map(edge => Edge { ..edge, a: position(nodes, edge.a), b: position(nodes, edge.b) })
-
+fn expect_to_stand_alone(node_count: Size, edges: [Edge], nodes: [Int]) {
   all = densest.knots(node_count, edges)
   kept = all.filter(knot => knot.nodes.any(node => nodes.has(node)))
   kept_layers = Set.of(kept.map(knot => knot.layer)).keys().sorted()
-  expect densest.knots(nodes.size, renumbered) == kept.map(knot => Knot {
+  expect knots_among(edges, nodes) == kept.map(knot => Knot {
     ..knot,
     nodes: knot.nodes.map(node => position(nodes, node)),
     layer: position(kept_layers, knot.layer),
     links: knot.links.map(link => Link { ..link, knot: position(kept, all[link.knot]) }),
   })
+}
+
+fn knots_among(edges: [Edge], nodes: [Int]) -> List<Knot> {
+  inside = edges.filter(edge => nodes.has(edge.a) and nodes.has(edge.b))
+  renumbered =
+    inside.map(edge => Edge { ..edge, a: position(nodes, edge.a), b: position(nodes, edge.b) })
+  densest.knots(nodes.size, renumbered)
 }
 
 fn position<T: Equal>(items: [T], item: T) -> Int {

@@ -55,19 +55,36 @@ pub fn knots(node_count: Size, edges: [Edge], forced: [Int]) -> List<Knot> {
   })
 }
 
-pub fn extract(node_count: Size, edges: [Edge], chosen: [Int]) -> Extract {
+// Returns none if the limit leaves nothing.
+pub fn extract(node_count: Size, edges: [Edge], chosen: [Int], limit: Int? = none) -> Extract? {
   all = knots(node_count, edges, [])
   var set = 0
   for knot in all {
     if chosen.any(node => knot.nodes.has(node)) { set |= with_linked(all, knot) }
   }
 
+  if limit is some(most) { set = cut_down(node_count, all, set, most) }
+  if set == 0 { return none }
+
   (nodes, weight) = (members(node_count, set), weight_inside(edges, set))
-  Extract { nodes, weight, density: lowest_terms(weight, nodes.size) }
+  left_out = members(node_count, ~set).filter(node => chosen.has(node))
+  Extract { nodes, weight, density: lowest_terms(weight, nodes.size), left_out }
 }
 
+fn cut_down(node_count: Size, all: [Knot], whole: Int, limit: Int) -> Int {
+  var set = whole
+  for knot in reverse all {
+    if members(node_count, set).size > limit { set &= ~set_of(knot) }
+  }
+
+  // What remains has to stand by itself.
+  all.filter(knot => with_linked(all, knot) & ~set == 0).sum(set_of)
+}
+
+fn set_of(knot: Knot) -> Int { knot.nodes.sum(node => 1 << node) }
+
 fn with_linked(all: [Knot], knot: Knot) -> Int {
-  var set = knot.nodes.sum(node => 1 << node)
+  var set = set_of(knot)
   for link in knot.links { set |= with_linked(all, all[link.knot]) }
 
   set
