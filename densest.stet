@@ -7,7 +7,7 @@ pub module
 must not panic
 must terminate
 
-import ./extract as extracts { gather, is_extract }
+import ./extract as extracts { fits, gather, is_extract }
 import ./fraction
 import ./input { is_first_fault, is_first_fault_of_choice, is_valid, validate, validate_choice }
 import ./knot { is_knot, is_linked, is_ranked, is_weighed }
@@ -131,16 +131,25 @@ pub fn knots(node_count: Size, edges: [Edge], forced: [Int] = []) -> List<Knot> 
 // so are any that hang on those. It fails with :limit_too_low if no knot remains.
 pub fn extract(node_count: Size, edges: [Edge], chosen: [Int], limit: Limit? = none) -> Extract
     fails Problem {
-  claim if limit is none {
-    succeeds == (chosen.size > 0 and is_valid(node_count, edges, chosen))
+  spec is_good_choice = chosen.size > 0 and is_valid(node_count, edges, chosen)
+
+  claim if limit is none or succeeds { succeeds == is_good_choice }
+  claim if fails problem {
+    if is_good_choice {
+      problem is :limit_too_low(given) and limit is some(most) and given == most
+    } else {
+      is_first_fault_of_choice(node_count, edges, chosen, problem)
+    }
   }
 
-  claim if limit is none and fails problem {
-    is_first_fault_of_choice(node_count, edges, chosen, problem)
+  claim if succeeds {
+    is_extract(edges, knots(node_count, edges), chosen, limit, result)
   }
 
-  claim if limit is none and succeeds {
-    is_extract(edges, knots(node_count, edges), chosen, result)
+  // It's never empty or too large to hand over, and no chosen node goes missing unannounced.
+  claim if succeeds { result.nodes.size > 0 and fits(result.nodes.size, limit) }
+  claim if succeeds {
+    every node in chosen { result.nodes.has(node) != result.left_out.has(node) }
   }
 
   claim never panics

@@ -1,13 +1,13 @@
 // Gathers the part of a graph that backs up some chosen nodes.
 
-part proofs/reaching
+part proofs/reaching, proofs/trimming
 
 import ./fraction { Fraction }
 import ./input { Edge, Limit, Problem, is_valid }
 import ./knot { Knot, are_orderly, is_density, weight_inside }
 import ./layer { is_ascending }
 import ./partition { are_owners, is_partition, owners }
-import ./sums { is_listing, item }
+import ./sums { filter_is_listing, is_listing, item, listing_is_counted }
 
 pub data Extract {
   // In ascending order, and never empty.
@@ -23,9 +23,13 @@ pub data Extract {
 // Whether these nodes have all of the knot and of those that it links to, if they have any of it.
 pub spec fn backs_up_knot(knots: [Knot], knot: Knot, nodes: [Int]) -> Bool {
   (every node in knot.nodes { not nodes.has(node) })
-    or (has_all(nodes, knot) and every link in knot.links {
-      0 <= link.knot < knots.size and has_all(nodes, knots[link.knot])
-    })
+    or (has_all(nodes, knot) and has_linked(knots, knot, nodes))
+}
+
+pub spec fn has_linked(knots: [Knot], knot: Knot, nodes: [Int]) -> Bool {
+  every link in knot.links {
+    0 <= link.knot < knots.size and has_all(nodes, knots[link.knot])
+  }
 }
 
 pub spec fn has_all(nodes: [Int], knot: Knot) -> Bool {
@@ -43,12 +47,57 @@ pub spec fn is_needed(knots: [Knot], chosen: [Int], node: Int) -> Bool {
   every rival: List<Int> { not backs_up(knots, chosen, rival) or rival.has(node) }
 }
 
-pub spec fn is_extract(edges: [Edge], knots: [Knot], chosen: [Int], extract: Extract) -> Bool {
+// How many of the nodes in the first `count` knots are needed.
+pub spec fn needed_size(knots: [Knot], chosen: [Int], count: Int) -> Int {
+  decreases max(count, 0)
+
+  if not 0 < count <= knots.size { return 0 }
+  needed_size(knots, chosen, count - 1)
+    + knots[count - 1].nodes.count(node => is_needed(knots, chosen, node))
+}
+
+pub spec fn fits(size: Int, limit: Limit?) -> Bool {
+  if limit is some(most) { size <= most } else { true }
+}
+
+// Whether a needed knot is there just if it fits along with those that rank above it, and those
+// that it links to are there too.
+pub spec fn is_trimmed(knots: [Knot], chosen: [Int], limit: Int, nodes: [Int]) -> Bool {
+  opaque
+  every at, knot in knots {
+    has_all(nodes, knot)
+      == ((every node in knot.nodes { is_needed(knots, chosen, node) })
+        and needed_size(knots, chosen, at + 1) <= limit
+        and has_linked(knots, knot, nodes))
+  }
+}
+
+pub spec fn lists_left_out(chosen: [Int], nodes: [Int], left_out: [Int]) -> Bool {
+  is_ascending(left_out)
+    and (every node in left_out { chosen.has(node) })
+    and every node in chosen { left_out.has(node) != nodes.has(node) }
+}
+
+pub spec fn has_right_nodes(knots: [Knot], chosen: [Int], limit: Limit?, nodes: [Int]) -> Bool {
+  full_size = needed_size(knots, chosen, knots.size)
+  (every knot in knots { backs_up_knot(knots, knot, nodes) })
+    and (every node in nodes { is_needed(knots, chosen, node) })
+    and (not fits(full_size, limit) or (backs_up(knots, chosen, nodes) and nodes.size == full_size))
+    and if limit is some(most) { is_trimmed(knots, chosen, most, nodes) } else { true }
+}
+
+pub spec fn is_extract(
+  edges: [Edge],
+  knots: [Knot],
+  chosen: [Int],
+  limit: Limit?,
+  extract: Extract,
+) -> Bool {
   is_ascending(extract.nodes)
-    and backs_up(knots, chosen, extract.nodes)
-    and (every node in extract.nodes { is_needed(knots, chosen, node) })
+    and has_right_nodes(knots, chosen, limit, extract.nodes)
     and extract.weight == weight_inside(edges, extract.nodes)
     and is_density(extract.density, extract.weight, extract.nodes)
+    and lists_left_out(chosen, extract.nodes, extract.left_out)
 }
 
 pub fn gather(
@@ -60,14 +109,22 @@ pub fn gather(
 ) -> Extract fails Problem {
   proved require chosen.size > 0, is_valid(node_count, edges, chosen)
   proved require is_partition(node_count, knots.map(knot => knot.nodes))
-  proved require every knot in knots { knot.nodes.size > 0 and are_orderly(knots.size, knot.links) }
-  claim if limit is none { succeeds and is_extract(edges, knots, chosen, result) }
+  proved require are_sets(knots), links_lead_back(knots)
+  claim if succeeds { is_extract(edges, knots, chosen, limit, result) }
+  claim if succeeds { result.nodes.size > 0 and fits(result.nodes.size, limit) }
+  claim if fails problem {
+    problem is :limit_too_low(given) and limit is some(most) and given == most
+  }
+
   claim never panics
 
   knot_of = owners(node_count, knots.map(knot => knot.nodes))
   starts = chosen.map(node => knot_of[node])
   var is_kept = follow_links(knots, starts)
+  spec is_reached = is_kept
+  proof reached_are_needed(knots, knot_of, chosen, starts, is_reached)
   if limit is some(most) {
+    proof marked_size_counts_nodes(knots, knot_of, is_reached, knots.size)
     drop_lowest(knots, most, edit is_kept)
     drop_unsupported(knots, edit is_kept)
     if not is_kept.has(true) { fail :limit_too_low(most) }
@@ -80,8 +137,7 @@ pub fn gather(
     if is_kept[knot] { nodes.push(node) }
   }
 
-  proof kept_nodes_are_right(knots, knot_of, chosen, starts, is_kept, nodes)
-  prove nodes.has(chosen[0])
+  proof trimmed_nodes_are_right(knots, knot_of, chosen, limit, is_reached, is_kept, nodes)
 
   for done, edge in edges {
     invariant weight == weight_inside(edges[..done], nodes)
@@ -90,10 +146,18 @@ pub fn gather(
     if is_kept[knot_of[edge.a]] and is_kept[knot_of[edge.b]] { weight += edge.weight }
   }
 
-  var left_out = chosen.filter(node => not is_kept[knot_of[node]])
-  left_out.sort()
-  left_out.dedup()
+  left_out = sorted_set(chosen.filter(node => not is_kept[knot_of[node]]))
   Extract { nodes, weight, density: Fraction(weight, nodes.size), left_out }
+}
+
+fn sorted_set(take nodes: List<Int>) -> List<Int> {
+  claim is_ascending(result)
+  claim every node: Int { result.has(node) == (old nodes).has(node) }
+  claim never panics
+
+  nodes.sort()
+  nodes.dedup()
+  nodes
 }
 
 // Returns which knots can be reached by links from those at these positions.
@@ -128,8 +192,21 @@ fn follow_links(knots: [Knot], starts: [Int]) -> List<Bool> {
 // Leaves out knots from the bottom of the ranking until the rest fit. So a knot stays just if it
 // fits along with all those above it.
 fn drop_lowest(knots: [Knot], limit: Limit, edit is_kept: List<Bool>) {
+  proved require is_kept.size == knots.size,
+    marked_size(knots, is_kept, knots.size) <= Int.max_value()
+  claim is_kept.size == knots.size
+  claim every at, is_in in is_kept { is_in == has_room(knots, old is_kept, limit, at) }
+  claim never panics
+
   var size = 0
   for at, knot in knots {
+    invariant size == marked_size(knots, old is_kept, at) and is_kept.size == knots.size
+    invariant every each, is_in in is_kept {
+      is_in
+        == if each < at { has_room(knots, old is_kept, limit, each) } else { (old is_kept)[each] }
+    }
+
+    proof marked_size_grows(knots, old is_kept, at + 1, knots.size)
     if is_kept[at] { size += knot.nodes.size }
     if size > limit { is_kept[at] = false }
   }
@@ -138,10 +215,36 @@ fn drop_lowest(knots: [Knot], limit: Limit, edit is_kept: List<Bool>) {
 // Leaves out each knot whose links lead to one that's gone. It would have lost some of its weight,
 // and the extract wouldn't stand by itself (rule 11 in NOTES.md).
 fn drop_unsupported(knots: [Knot], edit is_kept: List<Bool>) {
+  proved require is_kept.size == knots.size, links_lead_back(knots)
+  claim is_kept.size == knots.size
+  claim every at, knot in knots {
+    is_kept[at] == ((old is_kept)[at] and is_supported(knot, is_kept))
+  }
+
+  claim never panics
+
   // A link can point either way in the ranking, but always to an earlier layer.
-  var order = List<Int>.filled_by(knots.size, at => at)
-  order.sort_by_int(at => knots[at].layer)
-  for at in order {
+  order = positions_by_layer(knots)
+  for done, at in order {
+    invariant is_kept.size == knots.size
+    invariant every each, knot in knots {
+      is_kept[each]
+        == ((old is_kept)[each] and (not order[..done].has(each) or is_supported(knot, is_kept)))
+    }
+
     if knots[at].links.any(link => not is_kept[link.knot]) { is_kept[at] = false }
   }
+}
+
+fn positions_by_layer(knots: [Knot]) -> List<Int> {
+  claim every at: Int { result.has(at) == (0 <= at < knots.size) }
+  claim every j in 0..result.size {
+    every i in 0..j { knots[result[i]].layer <= knots[result[j]].layer }
+  }
+
+  claim never panics
+
+  var order = List<Int>.filled_by(knots.size, at => at)
+  order.sort_by_int(at => knots[at].layer)
+  order
 }

@@ -53,6 +53,20 @@ pub proof fn filter_is_listing(count: Int, keep: fn(Int) -> Bool) {
   if count > 0 { filter_is_listing(count - 1, keep) }
 }
 
+pub proof fn listing_is_counted(numbers: [Int], count: Int, keep: fn(Int) -> Bool) {
+  require is_listing(numbers, count, keep)
+  claim numbers.size == range_list(0, count).count(keep)
+
+  filter_is_listing(count, keep)
+  one_ascending_order(numbers, range_list(0, count).filter(keep))
+}
+
+pub proof fn one_ascending_order(left: [Int], right: [Int]) {
+  require is_ascending(left), is_ascending(right)
+  require every node in left { right.has(node) }, every node in right { left.has(node) }
+  claim left == right
+}
+
 pub proof fn filter_narrows(count: Int, wide: fn(Int) -> Bool, narrow: fn(Int) -> Bool) {
   require every number in 0..count { wide(number) or not narrow(number) }
   claim range_list(0, count).filter(wide).filter(narrow) == range_list(0, count).filter(narrow)

@@ -1,0 +1,214 @@
+// Why the knots that a limit leaves have just the nodes that they should.
+
+part of extract
+
+spec fn are_sets(knots: [Knot]) -> Bool {
+  every knot in knots { knot.nodes.size > 0 and is_ascending(knot.nodes) }
+}
+
+spec fn links_lead_back(knots: [Knot]) -> Bool {
+  every knot in knots {
+    are_orderly(knots.size, knot.links)
+      and every link in knot.links { 0 <= knots[link.knot].layer < knot.layer }
+  }
+}
+
+spec fn is_supported(knot: Knot, marks: [Bool]) -> Bool {
+  every link in knot.links { is_marked(marks, link.knot) }
+}
+
+// How many nodes the marked knots have, among the first `count`.
+spec fn marked_size(knots: [Knot], marks: [Bool], count: Int) -> Int {
+  decreases max(count, 0)
+  claim result >= 0
+
+  if not 0 < count <= knots.size { return 0 }
+  marked_size(knots, marks, count - 1)
+    + if is_marked(marks, count - 1) { knots[count - 1].nodes.size } else { 0 }
+}
+
+spec fn has_room(knots: [Knot], marks: [Bool], limit: Int, at: Int) -> Bool {
+  is_marked(marks, at) and marked_size(knots, marks, at + 1) <= limit
+}
+
+// Whether the marked knots are those of the extract with no limit.
+spec fn marks_needed(knots: [Knot], knot_of: [Int], chosen: [Int], marks: [Bool]) -> Bool {
+  marks.size == knots.size
+    and (every node in chosen { 0 <= node < knot_of.size and is_marked(marks, knot_of[node]) })
+    and (every at, knot in knots { not marks[at] or is_supported(knot, marks) })
+    and (every node, at in knot_of { is_needed(knots, chosen, node) == is_marked(marks, at) })
+    and every count in 0..=knots.size {
+      needed_size(knots, chosen, count) == marked_size(knots, marks, count)
+    }
+}
+
+spec fn marks_trimmed(knots: [Knot], is_reached: [Bool], limit: Int, is_kept: [Bool]) -> Bool {
+  is_kept.size == knots.size and every at, knot in knots {
+    is_kept[at] == (has_room(knots, is_reached, limit, at) and is_supported(knot, is_kept))
+  }
+}
+
+proof fn reached_are_needed(
+  knots: [Knot],
+  knot_of: [Int],
+  chosen: [Int],
+  starts: [Int],
+  is_reached: [Bool],
+) {
+  require are_owners(knot_of, knots.map(knot => knot.nodes)), are_starts(knot_of, chosen, starts)
+  require are_sets(knots), knots.size <= 1 << 48, knot_of.size <= 1 << 48
+  require is_reached.size == knots.size, is_closed(knots, starts, is_reached)
+  require every at, is_in in is_reached { not is_in or is_reachable(knots, starts, at) }
+  claim marks_needed(knots, knot_of, chosen, is_reached)
+
+  nodes = range_list(0, knot_of.size).filter(node => is_marked(is_reached, item(knot_of, node)))
+  filter_is_listing(knot_of.size, node => is_marked(is_reached, item(knot_of, node)))
+  kept_nodes_are_right(knots, knot_of, chosen, starts, is_reached, nodes)
+  backing_has_needed(knots, chosen, nodes)
+  sizes_agree(knots, knot_of, chosen, is_reached, knots.size)
+}
+
+// The limits on `nodes` are those of any List<Int> that code can hold.
+proof fn backing_has_needed(knots: [Knot], chosen: [Int], nodes: [Int]) {
+  require backs_up(knots, chosen, nodes)
+  require nodes.size <= 1 << 48, every node in nodes { Int.min_value() <= node <= Int.max_value() }
+  claim every node: Int { not is_needed(knots, chosen, node) or nodes.has(node) }
+}
+
+proof fn sizes_agree(knots: [Knot], knot_of: [Int], chosen: [Int], marks: [Bool], end: Int) {
+  require are_owners(knot_of, knots.map(knot => knot.nodes)), 0 <= end <= knots.size
+  require every node, at in knot_of { is_needed(knots, chosen, node) == is_marked(marks, at) }
+  decreases end
+  claim every count in 0..=end {
+    needed_size(knots, chosen, count) == marked_size(knots, marks, count)
+  }
+
+  if end > 0 {
+    sizes_agree(knots, knot_of, chosen, marks, end - 1)
+    prove every node in knots[end - 1].nodes {
+      is_needed(knots, chosen, node) == is_marked(marks, end - 1)
+    }
+
+    prove needed_size(knots, chosen, end) == marked_size(knots, marks, end)
+  }
+}
+
+proof fn marked_size_grows(knots: [Knot], marks: [Bool], count: Int, end: Int) {
+  require 0 <= count <= end <= knots.size
+  decreases end
+  claim marked_size(knots, marks, count) <= marked_size(knots, marks, end)
+
+  if count < end { marked_size_grows(knots, marks, count, end - 1) }
+}
+
+proof fn marked_size_counts_nodes(knots: [Knot], knot_of: [Int], marks: [Bool], count: Int) {
+  require are_owners(knot_of, knots.map(knot => knot.nodes)),
+    are_sets(knots),
+    0 <= count <= knots.size
+  decreases count
+  claim marked_size(knots, marks, count) == range_list(0, knot_of.size)
+    .count(node => item(knot_of, node) < count and is_marked(marks, item(knot_of, node)))
+
+  if count > 0 {
+    at = count - 1
+    marked_size_counts_nodes(knots, knot_of, marks, at)
+    listing_is_counted(knots[at].nodes, knot_of.size, node => item(knot_of, node) == at)
+  }
+}
+
+proof fn kept_knots_fit(
+  knots: [Knot],
+  is_reached: [Bool],
+  limit: Int,
+  is_kept: [Bool],
+  count: Int,
+) {
+  require marks_trimmed(knots, is_reached, limit, is_kept), limit >= 0, 0 <= count <= knots.size
+  decreases count
+  claim marked_size(knots, is_kept, count) <= min(limit, marked_size(knots, is_reached, count))
+
+  if count > 0 { kept_knots_fit(knots, is_reached, limit, is_kept, count - 1) }
+}
+
+// If everything fits, each layer's knots stay, since those of the layers before it did.
+proof fn met_limit_keeps_all(
+  knots: [Knot],
+  is_reached: [Bool],
+  limit: Int,
+  is_kept: [Bool],
+  at: Int,
+) {
+  require marks_trimmed(knots, is_reached, limit, is_kept), links_lead_back(knots)
+  require every each, knot in knots {
+    not is_marked(is_reached, each) or is_supported(knot, is_reached)
+  }
+
+  require marked_size(knots, is_reached, knots.size) <= limit, 0 <= at < knots.size
+  decreases max(knots[at].layer, 0)
+  claim is_kept[at] == is_marked(is_reached, at)
+
+  marked_size_grows(knots, is_reached, at + 1, knots.size)
+  prove every link in knots[at].links {
+    is_kept[link.knot] == is_marked(is_reached, link.knot)
+  } by {
+    met_limit_keeps_all(knots, is_reached, limit, is_kept, link.knot)
+  }
+}
+
+proof fn trimmed_nodes_are_right(
+  knots: [Knot],
+  knot_of: [Int],
+  chosen: [Int],
+  limit: Limit?,
+  is_reached: [Bool],
+  is_kept: [Bool],
+  nodes: [Int],
+) {
+  require are_owners(knot_of, knots.map(knot => knot.nodes)),
+    are_sets(knots),
+    links_lead_back(knots)
+  require chosen.size > 0, marks_needed(knots, knot_of, chosen, is_reached)
+  require if limit is some(most) {
+    marks_trimmed(knots, is_reached, most, is_kept) and is_kept.has(true)
+  } else {
+    is_kept == is_reached
+  }
+
+  require is_listing(nodes, knot_of.size, node => is_marked(is_kept, item(knot_of, node)))
+  claim has_right_nodes(knots, chosen, limit, nodes)
+  claim nodes.size > 0 and fits(nodes.size, limit)
+
+  nodes_follow_marks(knots, knot_of, is_kept, nodes)
+  if limit is some(most) {
+    kept_knots_fit(knots, is_reached, most, is_kept, knots.size)
+    prove every at, knot in knots { knot_of[knot.nodes[0]] == at }
+    unfold is_trimmed(knots, chosen, most, nodes)
+    if marked_size(knots, is_reached, knots.size) <= most {
+      prove every at, is_in in is_kept { is_in == is_reached[at] } by {
+        met_limit_keeps_all(knots, is_reached, most, is_kept, at)
+      }
+
+      prove is_kept == is_reached
+    }
+  } else {
+    prove nodes.has(chosen[0])
+  }
+}
+
+proof fn nodes_follow_marks(knots: [Knot], knot_of: [Int], marks: [Bool], nodes: [Int]) {
+  require are_owners(knot_of, knots.map(knot => knot.nodes)),
+    are_sets(knots),
+    marks.size == knots.size
+  require is_listing(nodes, knot_of.size, node => is_marked(marks, item(knot_of, node)))
+  claim nodes.size == marked_size(knots, marks, knots.size)
+  claim every at, knot in knots {
+    every node in knot.nodes { nodes.has(node) == marks[at] }
+  }
+
+  claim every at, knot in knots { has_all(nodes, knot) == marks[at] }
+  claim every knot in knots { has_linked(knots, knot, nodes) == is_supported(knot, marks) }
+
+  marked_size_counts_nodes(knots, knot_of, marks, knots.size)
+  listing_is_counted(nodes, knot_of.size, node => is_marked(marks, item(knot_of, node)))
+  prove every at, knot in knots { nodes.has(knot.nodes[0]) == marks[at] }
+}
