@@ -7,13 +7,13 @@ pub module
 must not panic
 must terminate
 
-import ./extract as extracts { fits, gather, is_extract }
+import ./extract as extracts { fits, gather, is_extract, leaves_something }
 import ./fraction
 import ./input { is_first_fault, is_first_fault_of_choice, is_valid, validate, validate_choice }
 import ./knot { is_knot, is_linked, is_ranked, is_weighed }
 import ./layer { densities_fall, is_densest, is_taken }
 import ./partition { is_partition }
-import ./ranking { knot_ties_with_layer, ranked_knots }
+import ./ranking { knot_ties_with_layer, ranked_knots, roots_are_ranked_first }
 import ./search { Goal, search }
 
 pub type Edge = input.Edge
@@ -133,7 +133,7 @@ pub fn extract(node_count: Size, edges: [Edge], chosen: [Int], limit: Limit? = n
     fails Problem {
   spec is_good_choice = chosen.size > 0 and is_valid(node_count, edges, chosen)
 
-  claim if limit is none or succeeds { succeeds == is_good_choice }
+  claim succeeds == (is_good_choice and leaves_something(knots(node_count, edges), chosen, limit))
   claim if fails problem {
     if is_good_choice {
       problem is :limit_too_low(given) and limit is some(most) and given == most
@@ -156,7 +156,9 @@ pub fn extract(node_count: Size, edges: [Edge], chosen: [Int], limit: Limit? = n
   claim terminates
 
   validate_choice(node_count, edges, chosen)
-  gather(node_count, edges, knots(node_count, edges), chosen, limit)
+  ranked = knots(node_count, edges)
+  proof roots_are_ranked_first(edges, layers(node_count, edges), ranked)
+  gather(node_count, edges, ranked, chosen, limit)
 }
 
 // The check is proved to pass. It still runs, so that an answer's being right doesn't rest on the

@@ -4,7 +4,7 @@ part proofs/reaching, proofs/trimming
 
 import ./fraction { Fraction }
 import ./input { Edge, Limit, Problem, is_valid }
-import ./knot { Knot, are_orderly, is_density, weight_inside }
+import ./knot { Knot, are_orderly, is_density, roots_rank_first, weight_inside }
 import ./layer { is_ascending }
 import ./partition { are_owners, is_partition, owners }
 import ./sums { filter_is_listing, is_listing, item, listing_is_counted }
@@ -72,6 +72,12 @@ pub spec fn is_trimmed(knots: [Knot], chosen: [Int], limit: Int, nodes: [Int]) -
   }
 }
 
+// Whether there's room for the highest-ranked of the knots that are needed.
+pub spec fn leaves_something(knots: [Knot], chosen: [Int], limit: Limit?) -> Bool {
+  most = limit else return true
+  any count in 1..=knots.size { 0 < needed_size(knots, chosen, count) <= most }
+}
+
 pub spec fn lists_left_out(chosen: [Int], nodes: [Int], left_out: [Int]) -> Bool {
   is_ascending(left_out)
     and (every node in left_out { chosen.has(node) })
@@ -109,7 +115,8 @@ pub fn gather(
 ) -> Extract fails Problem {
   proved require chosen.size > 0, is_valid(node_count, edges, chosen)
   proved require is_partition(node_count, knots.map(knot => knot.nodes))
-  proved require are_sets(knots), links_lead_back(knots)
+  proved require are_sets(knots), links_lead_back(knots), roots_rank_first(knots)
+  claim succeeds == leaves_something(knots, chosen, limit)
   claim if succeeds { is_extract(edges, knots, chosen, limit, result) }
   claim if succeeds { result.nodes.size > 0 and fits(result.nodes.size, limit) }
   claim if fails problem {
@@ -127,6 +134,7 @@ pub fn gather(
     proof marked_size_counts_nodes(knots, knot_of, is_reached, knots.size)
     drop_lowest(knots, most, edit is_kept)
     drop_unsupported(knots, edit is_kept)
+    proof top_knot_decides(knots, is_reached, most, is_kept)
     if not is_kept.has(true) { fail :limit_too_low(most) }
   }
 

@@ -49,6 +49,12 @@ proof fn is_lowest(numerator: Int, denominator: Int, divisor: Int, top: Int, bot
   prove divisor % larger == 0
 }
 
+pub proof fn order_is_transitive(low: Fraction, middle: Fraction, high: Fraction) {
+  require not middle.is_below(low), not high.is_below(middle)
+  claim not high.is_below(low)
+  claim low.is_below(high) == (low.is_below(middle) or middle.is_below(high))
+}
+
 pub proof fn one_lowest_form(first: Fraction, second: Fraction) {
   require first.numerator * second.denominator == second.numerator * first.denominator
   claim first == second

@@ -115,3 +115,11 @@ pub spec fn comes_before(first: Knot, second: Knot) -> Bool {
 pub spec fn is_ranked(knots: [Knot]) -> Bool {
   every at in 1..knots.size { comes_before(knots[at - 1], knots[at]) }
 }
+
+// Whether each knot that has no links ranks above all those of later layers.
+pub spec fn roots_rank_first(knots: [Knot]) -> Bool {
+  opaque
+  every at, root in knots {
+    every other in knots[..at] { root.links.size > 0 or other.layer <= root.layer }
+  }
+}

@@ -1,15 +1,16 @@
 // Splits the layers into knots, ranks those, and links them.
 
-part proofs/densities, proofs/groups, proofs/links
+part proofs/densities, proofs/groups, proofs/links, proofs/roots
 
-import ./fraction { Fraction, one_lowest_form }
+import ./fraction { Fraction, order_is_transitive, one_lowest_form }
 import ./input { Edge, is_graph, is_valid }
 import ./knot {
   Knot, Link, are_orderly, comes_before, is_density, is_knot, is_linked, is_ranked, is_weighed,
-  splits_off, weight_between, weight_inside,
+  roots_rank_first, splits_off, weight_between, weight_inside,
 }
 import ./layer {
-  Layer, added_weight, beats, is_added, is_allowed, is_ascending, is_densest, is_taken,
+  Layer, added_weight, beats, densities_fall, is_added, is_allowed, is_ascending, is_densest,
+  is_taken,
 }
 import ./partition {
   are_owners, components, is_component, is_cut_off, is_partition, owners, sets_are_disjoint,

@@ -212,3 +212,68 @@ proof fn nodes_follow_marks(knots: [Knot], knot_of: [Int], marks: [Bool], nodes:
   listing_is_counted(nodes, knot_of.size, node => is_marked(marks, item(knot_of, node)))
   prove every at, knot in knots { nodes.has(knot.nodes[0]) == marks[at] }
 }
+
+// If the top knot fits, something stays, however many knots lose what they hang on.
+proof fn top_knot_decides(knots: [Knot], is_reached: [Bool], limit: Int, is_kept: [Bool]) {
+  require marks_trimmed(knots, is_reached, limit, is_kept), is_closed(knots, [], is_reached)
+  require are_sets(knots), links_lead_back(knots), roots_rank_first(knots)
+  claim is_kept.has(true)
+    == any count in 1..=knots.size { 0 < marked_size(knots, is_reached, count) <= limit }
+
+  if is_kept.find(true) is some(at) { prove 0 < marked_size(knots, is_reached, at + 1) <= limit }
+
+  prove every count in 1..=knots.size {
+    if 0 < marked_size(knots, is_reached, count) <= limit { is_kept.has(true) }
+  } by {
+    some_knot_stays(knots, is_reached, limit, is_kept, count)
+  }
+}
+
+proof fn some_knot_stays(
+  knots: [Knot],
+  is_reached: [Bool],
+  limit: Int,
+  is_kept: [Bool],
+  count: Int,
+) {
+  require marks_trimmed(knots, is_reached, limit, is_kept), is_closed(knots, [], is_reached)
+  require links_lead_back(knots), roots_rank_first(knots)
+  require 0 < count <= knots.size, 0 < marked_size(knots, is_reached, count) <= limit
+  decreases count
+  claim is_kept.has(true)
+
+  last = count - 1
+  if is_marked(is_reached, last) {
+    root = root_of(knots, last)
+    root_is_reached(knots, is_reached, last)
+    prove root <= last
+    marked_size_grows(knots, is_reached, root + 1, count)
+    prove is_kept[root]
+  } else {
+    some_knot_stays(knots, is_reached, limit, is_kept, last)
+  }
+}
+
+// Where following each knot's first link ends.
+spec fn root_of(knots: [Knot], at: Int) -> Int {
+  decreases if 0 <= at < knots.size { max(knots[at].layer, 0) } else { 0 }
+
+  if not links_lead_back(knots) or not 0 <= at < knots.size or knots[at].links.size == 0 {
+    return at
+  }
+
+  root_of(knots, knots[at].links[0].knot)
+}
+
+proof fn root_is_reached(knots: [Knot], is_reached: [Bool], at: Int) {
+  spec root = root_of(knots, at)
+
+  require links_lead_back(knots), is_closed(knots, [], is_reached)
+  require 0 <= at < knots.size, is_marked(is_reached, at)
+  decreases max(knots[at].layer, 0)
+
+  claim 0 <= root < knots.size and is_marked(is_reached, root) and knots[root].links.size == 0
+  claim root == at or knots[root].layer < knots[at].layer
+
+  if knots[at].links.size > 0 { root_is_reached(knots, is_reached, knots[at].links[0].knot) }
+}
