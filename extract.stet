@@ -2,12 +2,12 @@
 
 part proofs/reaching, proofs/trimming
 
-import ./fraction { Fraction }
+import ./fraction { Fraction, one_lowest_form }
 import ./input { Edge, Limit, Problem, is_valid }
 import ./knot { Knot, are_orderly, is_density, roots_rank_first, weight_inside }
 import ./layer { is_ascending }
 import ./partition { are_owners, is_partition, owners }
-import ./sums { filter_is_listing, is_listing, item, listing_is_counted }
+import ./sums { filter_is_listing, is_listing, item, listing_is_counted, one_ascending_order }
 
 pub data Extract {
   // In ascending order, and never empty.

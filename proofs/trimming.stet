@@ -277,3 +277,31 @@ proof fn root_is_reached(knots: [Knot], is_reached: [Bool], at: Int) {
 
   if knots[at].links.size > 0 { root_is_reached(knots, is_reached, knots[at].links[0].knot) }
 }
+
+pub proof fn met_limit_changes_nothing(
+  edges: [Edge],
+  knots: [Knot],
+  chosen: [Int],
+  limit: Limit,
+  whole: Extract,
+  limited: Extract,
+) {
+  require is_extract(edges, knots, chosen, none, whole), 0 < whole.nodes.size <= limit
+  require is_extract(edges, knots, chosen, limit, limited)
+  require whole.nodes.size <= 1 << 48, limited.nodes.size <= 1 << 48
+  claim limited == whole
+
+  backing_has_needed(knots, chosen, whole.nodes)
+  backing_has_needed(knots, chosen, limited.nodes)
+  one_ascending_order(limited.nodes, whole.nodes)
+  one_lowest_form(limited.density, whole.density)
+  none_is_left_out(chosen, whole.nodes, whole.left_out)
+  none_is_left_out(chosen, limited.nodes, limited.left_out)
+}
+
+proof fn none_is_left_out(chosen: [Int], nodes: [Int], left_out: [Int]) {
+  require lists_left_out(chosen, nodes, left_out), every node in chosen { nodes.has(node) }
+  claim left_out.size == 0
+
+  if left_out.size > 0 { prove nodes.has(left_out[0]) }
+}
