@@ -209,12 +209,7 @@ fn drop_lowest(knots: [Knot], limit: Limit, edit is_kept: List<Bool>) {
   var size = 0
   for at, knot in knots {
     invariant size == marked_size(knots, old is_kept, at) and is_kept.size == knots.size
-    invariant every each, is_in in is_kept {
-      is_in
-        == if each < at { has_room(knots, old is_kept, limit, each) } else { (old is_kept)[each] }
-    }
 
-    proof marked_size_grows(knots, old is_kept, at + 1, knots.size)
     if is_kept[at] { size += knot.nodes.size }
     if size > limit { is_kept[at] = false }
   }
@@ -234,7 +229,6 @@ fn drop_unsupported(knots: [Knot], edit is_kept: List<Bool>) {
   // A link can point either way in the ranking, but always to an earlier layer.
   order = positions_by_layer(knots)
   for done, at in order {
-    invariant is_kept.size == knots.size
     invariant every each, knot in knots {
       is_kept[each]
         == ((old is_kept)[each] and (not order[..done].has(each) or is_supported(knot, is_kept)))

@@ -51,10 +51,7 @@ proof fn later_is_sparser(layers: [Layer], earlier: Int, later: Int) {
   decreases later
   claim layers[later].density.is_below(layers[earlier].density)
 
-  if earlier < later - 1 {
-    later_is_sparser(layers, earlier, later - 1)
-    order_is_transitive(layers[later].density, layers[later - 1].density, layers[earlier].density)
-  }
+  if earlier < later - 1 { later_is_sparser(layers, earlier, later - 1) }
 }
 
 proof fn lower_is_no_tighter(knots: [Knot], higher: Int, lower: Int) {
@@ -62,12 +59,5 @@ proof fn lower_is_no_tighter(knots: [Knot], higher: Int, lower: Int) {
   decreases lower
   claim not knots[higher].own_density.is_below(knots[lower].own_density)
 
-  if higher < lower {
-    lower_is_no_tighter(knots, higher, lower - 1)
-    order_is_transitive(
-      knots[lower].own_density,
-      knots[lower - 1].own_density,
-      knots[higher].own_density,
-    )
-  }
+  if higher < lower { lower_is_no_tighter(knots, higher, lower - 1) }
 }

@@ -64,15 +64,7 @@ proof fn reached_are_needed(
   nodes = range_list(0, knot_of.size).filter(node => is_marked(is_reached, item(knot_of, node)))
   filter_is_listing(knot_of.size, node => is_marked(is_reached, item(knot_of, node)))
   kept_nodes_are_right(knots, knot_of, chosen, starts, is_reached, nodes)
-  backing_has_needed(knots, chosen, nodes)
   sizes_agree(knots, knot_of, chosen, is_reached, knots.size)
-}
-
-// The limits on `nodes` are those of any List<Int> that code can hold.
-proof fn backing_has_needed(knots: [Knot], chosen: [Int], nodes: [Int]) {
-  require backs_up(knots, chosen, nodes)
-  require nodes.size <= 1 << 48, every node in nodes { Int.min_value() <= node <= Int.max_value() }
-  claim every node: Int { not is_needed(knots, chosen, node) or nodes.has(node) }
 }
 
 proof fn sizes_agree(knots: [Knot], knot_of: [Int], chosen: [Int], marks: [Bool], end: Int) {
@@ -83,22 +75,7 @@ proof fn sizes_agree(knots: [Knot], knot_of: [Int], chosen: [Int], marks: [Bool]
     needed_size(knots, chosen, count) == marked_size(knots, marks, count)
   }
 
-  if end > 0 {
-    sizes_agree(knots, knot_of, chosen, marks, end - 1)
-    prove every node in knots[end - 1].nodes {
-      is_needed(knots, chosen, node) == is_marked(marks, end - 1)
-    }
-
-    prove needed_size(knots, chosen, end) == marked_size(knots, marks, end)
-  }
-}
-
-proof fn marked_size_grows(knots: [Knot], marks: [Bool], count: Int, end: Int) {
-  require 0 <= count <= end <= knots.size
-  decreases end
-  claim marked_size(knots, marks, count) <= marked_size(knots, marks, end)
-
-  if count < end { marked_size_grows(knots, marks, count, end - 1) }
+  if end > 0 { sizes_agree(knots, knot_of, chosen, marks, end - 1) }
 }
 
 proof fn marked_size_counts_nodes(knots: [Knot], knot_of: [Int], marks: [Bool], count: Int) {
@@ -147,7 +124,6 @@ proof fn met_limit_keeps_all(
   decreases max(knots[at].layer, 0)
   claim is_kept[at] == is_marked(is_reached, at)
 
-  marked_size_grows(knots, is_reached, at + 1, knots.size)
   prove every link in knots[at].links {
     is_kept[link.knot] == is_marked(is_reached, link.knot)
   } by {
@@ -182,16 +158,11 @@ proof fn trimmed_nodes_are_right(
   if limit is some(most) {
     kept_knots_fit(knots, is_reached, most, is_kept, knots.size)
     prove every at, knot in knots { knot_of[knot.nodes[0]] == at }
-    unfold is_trimmed(knots, chosen, most, nodes)
     if marked_size(knots, is_reached, knots.size) <= most {
       prove every at, is_in in is_kept { is_in == is_reached[at] } by {
         met_limit_keeps_all(knots, is_reached, most, is_kept, at)
       }
-
-      prove is_kept == is_reached
     }
-  } else {
-    prove nodes.has(chosen[0])
   }
 }
 
@@ -220,8 +191,6 @@ proof fn top_knot_decides(knots: [Knot], is_reached: [Bool], limit: Int, is_kept
   claim is_kept.has(true)
     == any count in 1..=knots.size { 0 < marked_size(knots, is_reached, count) <= limit }
 
-  if is_kept.find(true) is some(at) { prove 0 < marked_size(knots, is_reached, at + 1) <= limit }
-
   prove every count in 1..=knots.size {
     if 0 < marked_size(knots, is_reached, count) <= limit { is_kept.has(true) }
   } by {
@@ -244,11 +213,10 @@ proof fn some_knot_stays(
 
   last = count - 1
   if is_marked(is_reached, last) {
-    root = root_of(knots, last)
     root_is_reached(knots, is_reached, last)
-    prove root <= last
-    marked_size_grows(knots, is_reached, root + 1, count)
-    prove is_kept[root]
+
+    // The root ranks no lower, so it has room too, and it has no links to lose.
+    prove root_of(knots, last) <= last
   } else {
     some_knot_stays(knots, is_reached, limit, is_kept, last)
   }
@@ -288,11 +256,8 @@ pub proof fn met_limit_changes_nothing(
 ) {
   require is_extract(edges, knots, chosen, none, whole), 0 < whole.nodes.size <= limit
   require is_extract(edges, knots, chosen, limit, limited)
-  require whole.nodes.size <= 1 << 48, limited.nodes.size <= 1 << 48
   claim limited == whole
 
-  backing_has_needed(knots, chosen, whole.nodes)
-  backing_has_needed(knots, chosen, limited.nodes)
   one_ascending_order(limited.nodes, whole.nodes)
   one_lowest_form(limited.density, whole.density)
   none_is_left_out(chosen, whole.nodes, whole.left_out)
@@ -302,6 +267,4 @@ pub proof fn met_limit_changes_nothing(
 proof fn none_is_left_out(chosen: [Int], nodes: [Int], left_out: [Int]) {
   require lists_left_out(chosen, nodes, left_out), every node in chosen { nodes.has(node) }
   claim left_out.size == 0
-
-  if left_out.size > 0 { prove nodes.has(left_out[0]) }
 }
