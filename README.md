@@ -34,11 +34,11 @@ demo/main.stet does the same for nodes that have names.
 | `find(node_count, edges, forced = [])` | The densest set that has all the forced nodes, as a `Layer`. If several tie, it's their union. |
 | `layers(node_count, edges, forced = [])` | That set, then the densest set of the nodes that are left, and so on until none are. |
 | `knots(node_count, edges, forced = [])` | Every connected part of every layer, as a ranked list of `Knot`s. |
-| `extract(node_count, edges, chosen)` | The chosen nodes' knots, the knots that those link to, and so on, as one `Extract`. |
+| `extract(node_count, edges, chosen, limit = none)` | The chosen nodes' knots, the knots that those link to, and so on, as one `Extract`. With a limit, it's cut down to at most that many nodes. |
 
 A `Layer` has its `nodes` in ascending order, its `weight`, which includes its edges to earlier layers, and its `density`. That's a `Fraction` in lowest terms, with `numerator`, `denominator`, `is_below(other)` and `to_float()`.
 
-Nodes are numbered from 0. Edges are undirected, repeated ones add up, and one from a node to itself counts once. Each call fails with a `Problem` if a node isn't in the graph, a weight is negative, or the weights add up to more than 2^63 - 1. `find` also fails on a graph with no nodes, and `extract` if no nodes are chosen.
+Nodes are numbered from 0. Edges are undirected, repeated ones add up, and one from a node to itself counts once. Each call fails with a `Problem` if a node isn't in the graph, a weight is negative, or the weights add up to more than 2^63 - 1. `find` also fails on a graph with no nodes, and `extract` if no nodes are chosen or its limit leaves nothing.
 
 ## Knots and extracts
 One layer can hold groups that have nothing to do with each other. Two nodes are in the same *knot* when a path of edges of positive weight joins them without leaving their layer.
@@ -64,6 +64,10 @@ fn main() {
   hanging = densest.extract(7, edges, chosen: [2])
   Console.print("{hanging.nodes} at {hanging.density}")  // [0, 1, 2] at 9
 
+  // [0, 1] at 10, without [2]
+  short = densest.extract(7, edges, chosen: [2], limit: 2)
+  Console.print("{short.nodes} at {short.density}, without {short.left_out}")
+
   pair = densest.extract(7, edges, chosen: [3])
   Console.print("{pair.nodes} at {pair.density}")  // [3, 4] at 3
 
@@ -83,11 +87,13 @@ fn main() {
 
 Knots are ranked by own density, highest first. Ties go to the earlier layer, and then to the knot with the lowest node. So a link may point further down the list.
 
-An `Extract` has its `nodes` in ascending order, the `weight` of all the edges among them, and its `density`.
+An `Extract` has its `nodes` in ascending order, the `weight` of all the edges among them, and its `density`. Its `left_out` lists the chosen nodes that a limit left out, ascending and each once.
+
+**Give a limit** if an extract could be too large to hand over. That's the most nodes that it may have, as a `Limit`, which is an Int from 0 up. An extract that's over it loses whole knots, from the bottom of the ranking up, until it fits. Holding a chosen node doesn't protect a knot, and none is put back to fill spare room. A knot that hangs on one that's left out goes too, however high it ranks, so that the rest still stands by itself. An extract can therefore end up far below its limit. If even its top knot is too large, the call fails with `:limit_too_low`. A negative limit isn't a `Limit`, so like a negative `node_count`, it panics in your own code before the call.
 
 ## What you can rely on
 **These rules are proved,** on every input. The first two cover all four calls.
-- A valid graph gets an answer: the call ends, and doesn't panic or overflow.
+- A valid graph gets an answer, or one of the refusals above: the call ends, and doesn't panic or overflow.
 - A call fails only for the reasons above, and such input never gets an answer. The `Problem` names a fault that the input really has, and it's the first in the order that NOTES.md gives.
 - The first layer has every forced node, and no set that has them all is denser.
 - Each later layer is the densest set of the nodes that were left, counting its edges to the earlier layers.
@@ -97,22 +103,25 @@ An `Extract` has its `nodes` in ascending order, the `weight` of all the edges a
 - `knots` puts every node in exactly one knot, which is part of the layer that it names. A knot is all in one piece, and no positive weight joins two knots of one layer.
 - Each knot's weights, densities, links and rank are as described above, and every edge's weight is counted exactly once, in an own weight or a link.
 - Without forced nodes, each knot's density is exactly its layer's.
-- An extract has the chosen nodes' knots, all that their links lead to, and nothing else. Its weight and density are right.
+- Without a limit, an extract has the chosen nodes' knots, all that their links lead to, and nothing else. With one, it has just the knots described above, and it's refused just when its top knot doesn't fit.
+- An extract never has more nodes than its limit. It has each knot whole or not at all, and never without those that it links to. Its weight and density are right.
+- A limit never adds a node, and one that the extract already meets changes nothing.
+- Each chosen node is either in the extract or listed as left out, and never both. No other node is listed.
 
 The proofs don't say how long a call takes or how much memory it needs. A graph that's too large for memory stops the program, and doesn't give a `Problem`. Each node takes about 70 bytes even if it has no edges, or about 230 in `knots` and `extract`, so number your nodes without large gaps, as the demo does. The layers are also checked as they're made, in linear time, against the flows that the search leaves. That check is proved to pass.
 
 **These are only tested.**
-- An extract stands by itself. If you keep only its nodes, renumbered in order, and the edges among them, you get the same knots, with the same weights and densities. Layers and links are renumbered too. That's tried on random graphs of up to 60 nodes, and sixteen shapes of 300.
+- An extract stands by itself. If you keep only its nodes, renumbered in order, and the edges among them, you get the same knots, with the same weights and densities. Layers and links are renumbered too. That's tried on random graphs of up to 60 nodes, with every limit and with none, and on sixteen shapes of 300 with none.
 - The wording of each `Problem`, and how a `Fraction` is printed or turned into a float.
-- Speed. There are limits on processor time for six paths and trees of 500,000 nodes, five long graphs with cycles of 200,000, and sixteen random patterns of 150,000. `knots` and `extract` have them for five graphs of 200,000. Other graphs may be slower.
+- Speed. There are limits on processor time for six paths and trees of 500,000 nodes, five long graphs with cycles of 200,000, and sixteen random patterns of 150,000. `knots` and `extract` have them for five graphs of 200,000, and an extract with a limit for two. Other graphs may be slower.
 
 The tests also compare the package with trying every set, on all simple graphs of five nodes and on random weighted ones of up to nine. They run `find` and `layers` on sixteen shapes of 50,000 nodes, with and without forced nodes, and with weights that add up to exactly the limit.
 
-`stet add` takes about a minute the first time. It proves only some of the claims again on your machine, and `stet prove deps` proves them all. It counts 5 guards and 9 loops as unproved, and says that claims may rule those out. To use the claims that do, write `claim never panics` and `claim terminates` on your function that calls the package. A program that says `must not panic` or `must terminate` can't use it yet.
+`stet add` takes a minute or two the first time. It proves only some of the claims again on your machine, and `stet prove deps` proves them all. It counts 3 guards and 9 loops as unproved, and says that claims may rule those out. To use the claims that do, write `claim never panics` and `claim terminates` on your function that calls the package. A program that says `must not panic` or `must terminate` can't use it yet.
 
 | To read | See |
 |-|-|
-| The claims, and the terms that they use | densest.stet, layer.stet, knot.stet, extract.stet, partition.stet and input.stet |
+| The claims, and the terms that they use | densest.stet, proved.stet, layer.stet, knot.stet, extract.stet, partition.stet and input.stet |
 | Why an answer that passes the check is right | evidence.stet and its parts in proofs/ |
 | Why the flow ends in a minimum cut | cut.stet, its parts and trial.stet |
 | Why the search ends and passes the check | search.stet and its parts |
@@ -131,6 +140,6 @@ bench/main.stet gave these times on one core, for a million nodes. Its memory pe
 | Paths with repeated or extra edges, a ladder and a fan | up to 2 million | up to 33 s | up to 35 s |
 | A long, thin ribbon of even density | 3 million | 39 s | 38 s |
 
-`knots` and `extract` run `layers`, and then need up to about a second more for a million nodes, even if each is a knot.
+`knots` and `extract` run `layers`, and then need up to about a second more for a million nodes, even if each is a knot. A limit added up to 0.3 s, with nearly a million knots left out.
 
 Long graphs of nearly even density are the slowest, since weight has to flow from end to end. From half a million nodes to four million, a ladder, a fan and a path with repeated edges took 7 to 14 times as long.
