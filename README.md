@@ -140,6 +140,6 @@ bench/main.stet gave these times on one core, for a million nodes. Its memory pe
 | Paths with repeated or extra edges, a ladder and a fan | up to 2 million | up to 33 s | up to 35 s |
 | A long, thin ribbon of even density | 3 million | 39 s | 38 s |
 
-`knots` and `extract` run `layers`, and then need up to about a second more for a million nodes, even if each is a knot. A limit added up to 0.3 s, with nearly a million knots left out.
+`knots` and `extract` run `layers`, and then need up to about a second more for a million nodes, even if each is a knot. A limit added less than half a second, with nearly a million knots left out.
 
 Long graphs of nearly even density are the slowest, since weight has to flow from end to end. From half a million nodes to four million, a ladder, a fan and a path with repeated edges took 7 to 14 times as long.
