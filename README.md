@@ -92,18 +92,19 @@ An `Extract` has its `nodes` in ascending order, the `weight` of all the edges a
 **Give a limit** if an extract could be too large to hand over. That's the most nodes that it may have, as a `Limit`, which is an Int from 0 up. An extract that's over it loses whole knots, from the bottom of the ranking up, until it fits. Holding a chosen node doesn't protect a knot, and none is put back to fill spare room. A knot that hangs on one that's left out goes too, however high it ranks, so that the rest still stands by itself. An extract can therefore end up far below its limit. If even its top knot is too large, the call fails with `:limit_too_low`. A negative limit isn't a `Limit`, so like a negative `node_count`, it panics in your own code before the call.
 
 ## What you can rely on
-**These rules are proved,** on every input. The first two cover all four calls.
-- A valid graph gets an answer, or one of the refusals above: the call ends, and doesn't panic or overflow.
-- A call fails only for the reasons above, and such input never gets an answer. The `Problem` names a fault that the input really has, and it's the first in the order that NOTES.md gives.
-- The first layer has every forced node, and no set that has them all is denser.
+**These rules are proved,** on every input.
+- Each of the four calls ends, with an answer or a `Problem`. It doesn't panic or overflow.
+- A call fails only for the reasons above, and always does when one applies. The `Problem` names a fault that the input really has. If there are several, it's the first in the order that NOTES.md gives.
+- The first layer, which is what `find` returns, has every forced node, and no set that has them all is denser.
 - Each later layer is the densest set of the nodes that were left, counting its edges to the earlier layers.
-- Any set that ties with a layer is part of it.
+- When several sets tie to be the next layer, that layer is their union. For the first layer, only sets that have every forced node count.
 - Each layer's weight is right, and its density is exactly that weight divided by its size.
 - `layers` puts every node in exactly one layer, and the densities strictly fall, with or without forced nodes.
 - `knots` puts every node in exactly one knot, which is part of the layer that it names. A knot is all in one piece, and no positive weight joins two knots of one layer.
 - Each knot's weights, densities, links and rank are as described above, and every edge's weight is counted exactly once, in an own weight or a link.
 - Without forced nodes, each knot's density is exactly its layer's.
-- Without a limit, an extract has the chosen nodes' knots, all that their links lead to, and nothing else. With one, it has just the knots described above, and it's refused just when its top knot doesn't fit.
+- Without a limit, an extract has the chosen nodes' knots, all that their links lead to, and nothing else.
+- With a limit, it loses just the knots that "Give a limit" says it does. The limit is refused if the extract's highest-ranked knot doesn't fit, and not otherwise.
 - An extract never has more nodes than its limit. It has each knot whole or not at all, and never without those that it links to. Its weight and density are right.
 - A limit never adds a node, and one that the extract already meets changes nothing.
 - Each chosen node is either in the extract or listed as left out, and never both. No other node is listed.
