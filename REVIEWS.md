@@ -47,3 +47,46 @@ All of it went through a separate program that added the package with `stet add`
 - 600 extracts from graphs of 60 to 600 nodes, nearly all with a limit. Each matched the model's cutting of the package's knots, and the 478 that weren't refused stood by themselves.
 - Empty graphs, several faults at once, extreme numbers, and both examples in README.md.
 - The time of 67 more shapes at 200,000 nodes, in order and shuffled, some with forced nodes, and of twelve of them at a million. Apart from the rails, none took over 18 s at 200,000.
+
+## 2027-01-08, at 6f77a32
+This second review looked where the first didn't. I found one more bug of speed, which may be akin to the ladder's, and no wrong answer.
+
+### Bug: a full grid that's heavier one way takes minutes, where seconds would do
+**Input.** A plain grid, listed row by row, whose edges weigh 1 across and `heavy` down. Nothing in it is random, and no edge is missing. Call `densest.find(width * height, grid(width, height, heavy))`.
+
+```stet
+fn grid(width: Int, height: Int, heavy: Int) -> List<Edge> {
+  var edges = List<Edge>()
+  for a in 0..width * height {
+    if a % width > 0 { edges.push(Edge { a, b: a - 1, weight: 1 }) }
+    if a >= width { edges.push(Edge { a, b: a - width, weight: heavy }) }
+  }
+
+  edges
+}
+```
+
+**What's right.** All the nodes, in seconds. The package takes only that long on the very same edges after `edges.sort_by_int(edge => -edge.weight)`, with no renumbering. README.md allows that other graphs may be slower, but its table says that `find` takes up to 7 s on grids of a million nodes.
+
+**What it did.** It gave the right answer, but took 12 to 46 times as long. These are single runs of a `stet build`, with up to three slow ones at once on four cores.
+
+| Width | Height | `heavy` | `find` | `find`, heavy edges first | Density |
+|-:|-:|-:|-:|-:|-|
+| 300 | 3,000 | 1,000 | **257 s** | 6.6 s | 300199/300 |
+| 100 | 5,000 | 1,000 | **192 s** | 16 s | 100079/100 |
+| 1,000 | 1,000 | 10 | **101 s** | 2.2 s | 10989/1000 |
+
+Unlike the ladder, this needs no noise in the weights, no thin graph and no large ratio. Sorting doesn't always bring it down to seconds: with one heavy edge in 10,000 missing, the second grid took 60 s sorted, and I stopped it at 130 s unsorted.
+
+### For the owner to decide
+- **A network where each newcomer joins two recent nodes takes minutes.** With a million nodes, each joined to two of the 60 before it by weights from 1,000,000 to 1,000,099, `find` took 190 s. README.md's slowest time is 39 s. I don't count it as a bug, since on a graph like it no other order of the edges helped, and my own solver didn't finish in 100 s.
+- **Lattices are slower than they need be, but not by as much.** On the first review's kind of grid, with 1% of its edges missing, `layers` took 86 s, and on a cube of 100 by 100 by 100 with weights of 1 to 3 it took 133 s. My solver, a pseudoflow in C++, took 24 s and 30 s.
+- **An extract can't be handed over as JSON, or printed whole.** A caller's record that holds an `Extract` and says `is json.Json` doesn't compile, because `Fraction` has no such format. Nor does `"{extract}"`. A caller has to copy or print the fields. No document promises either.
+
+### What I tried
+All of it went through separate programs that added the package with `stet add`.
+- 60 graphs of 20,000 nodes, built from known layers, with many ties, loops, zero weights and totals near the limit. Every knot, rank, weight and link was right, with and without forced nodes from the first layer. So were those of the part that 50 random knots lead to, run by itself.
+- Six graphs of a million nodes that both the package and my solver finished. They agreed on the first layer's size and density, and on the number of layers in the four where I asked for them all.
+- The time of 364 graphs of 200,000 nodes, from 26 shapes and seven kinds of weight, and of 500 tilings of a random motif at 150,000. Many had forced nodes or were shuffled, and none took over 27 s.
+- A slow graph among very many easy ones of the same density, complete graphs, links that are logged up to 200 times each, weights that halve 60 times, and 500,000 forced nodes. None took over 13 s.
+- Sixteen extracts in concurrent tasks, the wording of every `Problem`, extreme fractions and the largest limit. README.md's bytes per node and its advice on `claim never panics` both hold.
