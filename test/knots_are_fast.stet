@@ -84,16 +84,26 @@ fn try_chain() {
 }
 
 // The same, but with loops that rank each node after the first above the one that it hangs on. So
-// leaving out the lowest knot takes all the others with it, except node 0.
+// the only knot that a limit can leave out is always near the top of the ranking.
 fn try_climbing_chain() {
-  var edges: List<Edge> = [loop_at(0, 2 * node_count)]
+  var edges: List<Edge> = [loop_at(0, 1_000_000)]
   for a in 1..node_count {
-    edges.extend([Edge { a, b: a - 1, weight: 2 * (node_count - a) }, loop_at(a, a)])
+    edges.extend([Edge { a, b: a - 1, weight: 3 * (node_count - a) }, loop_at(a, a)])
   }
 
   last = node_count - 1
-  extract = densest.extract(node_count, edges, [last], limit: node_count - 1)
-  confirm(extract.nodes == [0] and extract.left_out == [last], "the limited extract")
+  nodes = List<Int>.filled_by(node_count, node => node)
+  most = densest.extract(node_count, edges, [last], limit: last)
+  confirm(most.nodes == nodes[..last] and most.left_out == [last], "all but the last node")
+
+  half = Extract {
+    nodes: nodes[..100_000],
+    weight: 50_000_500_000,
+    density: Fraction(500_005, 1),
+    left_out: [last],
+  }
+
+  confirm(densest.extract(node_count, edges, [last], limit: 100_000) == half, "the first half")
 }
 
 fn try_counts(edges: [Edge], knots: Int, links: Int, extracted: Int) {

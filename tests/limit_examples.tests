@@ -55,19 +55,46 @@ test "every other refusal comes ahead of the limit's" {
   expect densest.extract(2, edges_of([(0, 1, Int.max_value()), (0, 1, 1)]), [0], 0) fails :too_heavy
 }
 
+// The knots are ranked [0, 1], [3, 4], [5, 6], [2], and [3, 4] hangs on [2].
+test "a knot stays while another hangs on it, so the limit's room isn't wasted" {
+  edges = edges_of([(0, 1, 20), (1, 2, 7), (2, 3, 1), (3, 4, 6), (5, 6, 2)])
+  expect limited(7, edges, [3, 5], 7) == "[0, 1, 2, 3, 4, 5, 6] | 36 | 36/7 | []"
+  expect limited(7, edges, [3, 5], each(6, 5)) == "[0, 1, 2, 3, 4] | 34 | 34/5 | [5]"
+  expect limited(7, edges, [3, 5], each(4, 3)) == "[0, 1, 2] | 27 | 9 | [3, 5]"
+  expect limited(7, edges, [3, 5], 2) == "[0, 1] | 20 | 10 | [3, 5]"
+  expect densest.extract(7, edges, [3, 5], 1) fails problem
+    and "{problem}" == "a limit of 1 leaves nothing of the extract"
+}
+
+// Nodes 4 and 2 both hang on 1, which hangs on 0. Node 3 hangs on nothing.
+const forked =
+  edges_of([(0, 0, 20), (0, 1, 15), (1, 2, 2), (2, 2, 3), (3, 3, 4), (1, 4, 1), (4, 4, 6)])
+
+test "a knot stays for as long as either of two that hang on it does" {
+  expect densest.knots(5, forked).map(knot => knot.nodes) == [[0], [4], [3], [2], [1]]
+  expect limited(5, forked, [2, 3, 4], 4) == "[0, 1, 3, 4] | 46 | 23/2 | [2]"
+  expect limited(5, forked, [2, 3, 4], 3) == "[0, 1, 4] | 42 | 14 | [2, 3]"
+  expect limited(5, forked, [2, 3, 4], 2) == "[0, 1] | 35 | 35/2 | [2, 3, 4]"
+  expect limited(5, forked, [2, 3, 4], 1) == "[0] | 20 | 20 | [2, 3, 4]"
+}
+
+test "a link from outside the extract holds nothing, and a freed knot goes ahead of higher ones" {
+  expect limited(5, forked, [2, 3], 3) == "[0, 1, 3] | 39 | 13 | [2]"
+  expect limited(5, forked, [2, 3], 2) == "[0, 3] | 24 | 12 | [2]"
+}
+
 // The knots are ranked [0, 1], [3, 4], [2], and [3, 4] hangs on [2].
-test "a knot goes with the lower one that it hangs on, so that the rest stands by itself" {
+test "a knot goes ahead of the lower one that it hangs on, so that the rest stands by itself" {
   edges = edges_of([(0, 1, 20), (1, 2, 7), (2, 3, 2), (3, 4, 6)])
   expect limited(5, edges, [3], 5) == "[0, 1, 2, 3, 4] | 35 | 7 | []"
-  expect limited(5, edges, [3], each(4, 3, 2)) == "[0, 1] | 20 | 10 | [3]"
+  expect limited(5, edges, [3], each(4, 3)) == "[0, 1, 2] | 27 | 9 | [3]"
+  expect limited(5, edges, [3], 2) == "[0, 1] | 20 | 10 | [3]"
 }
 
 // Node 3 hangs on 2, which hangs on 1, which hangs on 0. Node 4 hangs on nothing.
-test "a knot goes however many links away the loss is, and a lower one that stands stays" {
+test "a chain of knots is cut from its loose end" {
   edges = edges_of([(0, 0, 20), (0, 1, 15), (1, 2, 8), (2, 2, 2), (2, 3, 1), (3, 3, 4), (4, 4, 1)])
   expect densest.knots(5, edges).map(knot => knot.nodes) == [[0], [3], [2], [4], [1]]
-  expect limited(5, edges, [3, 4], 4) == "[0, 4] | 21 | 21/2 | [3]"
-
-  // Node 4 has been left out by the time that 3 and 2 go.
-  expect limited(5, edges, [3, 4], 3) == "[0] | 20 | 20 | [3, 4]"
+  expect limited(5, edges, [3, 4], 4) == "[0, 1, 2, 3] | 50 | 25/2 | [4]"
+  expect limited(5, edges, [3, 4], 3) == "[0, 1, 2] | 45 | 15 | [3, 4]"
 }
