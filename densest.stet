@@ -7,7 +7,7 @@ pub module
 must not panic
 must terminate
 
-import ./extract as extracts { fits, gather, is_extract, leaves_something }
+import ./extract as extracts { fits, gather, is_extract, leaves_something, uses_its_room }
 import ./fraction
 import ./input { is_first_fault, is_first_fault_of_choice, is_valid, validate, validate_choice }
 import ./knot { is_knot, is_linked, is_ranked, is_weighed }
@@ -150,6 +150,11 @@ pub fn extract(node_count: Size, edges: [Edge], chosen: [Int], limit: Limit? = n
   claim if succeeds { result.nodes.size > 0 and fits(result.nodes.size, limit) }
   claim if succeeds {
     every node in chosen { result.nodes.has(node) != result.left_out.has(node) }
+  }
+
+  // If it's been cut down, it's short of its limit by less than one of the knots that it lost.
+  claim if succeeds {
+    uses_its_room(knots(node_count, edges), chosen, limit, result.nodes)
   }
 
   claim never panics

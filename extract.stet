@@ -78,6 +78,16 @@ pub spec fn leaves_something(knots: [Knot], chosen: [Int], limit: Limit?) -> Boo
   any count in 1..=knots.size { 0 < needed_size(knots, chosen, count) <= most }
 }
 
+// Whether an extract that's been cut down lacks a knot that could stand in it, but has no room.
+pub spec fn uses_its_room(knots: [Knot], chosen: [Int], limit: Limit?, nodes: [Int]) -> Bool {
+  opaque
+  fits(needed_size(knots, chosen, knots.size), limit) or any knot in knots {
+    (every node in knot.nodes { is_needed(knots, chosen, node) and not nodes.has(node) })
+      and has_linked(knots, knot, nodes)
+      and not fits(nodes.size + knot.nodes.size, limit)
+  }
+}
+
 pub spec fn lists_left_out(chosen: [Int], nodes: [Int], left_out: [Int]) -> Bool {
   is_ascending(left_out)
     and (every node in left_out { chosen.has(node) })
@@ -119,6 +129,7 @@ pub fn gather(
   claim succeeds == leaves_something(knots, chosen, limit)
   claim if succeeds { is_extract(edges, knots, chosen, limit, result) }
   claim if succeeds { result.nodes.size > 0 and fits(result.nodes.size, limit) }
+  claim if succeeds { uses_its_room(knots, chosen, limit, result.nodes) }
   claim if fails problem {
     problem is :limit_too_low(given) and limit is some(most) and given == most
   }

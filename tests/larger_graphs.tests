@@ -86,18 +86,19 @@ test "an extract of a random graph stands by itself, with any limit or none" (se
   }
 }
 
-// Tries each limit that leaves something. An extract may lose more knots than it takes to fit only
-// if those that fit wouldn't stand by themselves.
+// Tries each limit that leaves something. An extract loses nothing while it fits, and otherwise
+// one more knot is always enough, since the limit has only fallen by one.
 fn expect_limits_to_stand_alone(node_count: Size, edges: [Edge], chosen: [Int], whole: [Int]) {
-  var fitting = densest.knots(node_count, edges).filter(knot => whole.has(knot.nodes[0]))
-  for limit in reverse fitting[0].nodes.size..whole.size {
-    if fitting.sum(knot => Int(knot.nodes.size)) > limit { _ = fitting.pop() }
+  knots = densest.knots(node_count, edges).filter(knot => whole.has(knot.nodes[0]))
+  var wider = copy whole
+  for limit in reverse knots[0].nodes.size..whole.size {
     nodes = densest.extract(node_count, edges, chosen, limit).nodes
     expect_to_stand_alone(node_count, edges, nodes)
 
-    most = fitting.flat_map(knot => knot.nodes).sorted()
-    expect nodes == most
-      or knots_among(edges, most).map(knot => knot.weight) != fitting.map(knot => knot.weight)
+    lost = wider.filter(node => not nodes.has(node))
+    expect nodes.all(node => wider.has(node))
+    expect if wider.size <= limit { lost.is_empty() } else { knots.any(knot => knot.nodes == lost) }
+    wider = nodes
   }
 }
 

@@ -73,12 +73,14 @@ pub fn extract(node_count: Size, edges: [Edge], chosen: [Int], limit: Int? = non
 
 fn cut_down(node_count: Size, all: [Knot], whole: Int, limit: Int) -> Int {
   var set = whole
-  for knot in reverse all {
-    if members(node_count, set).size > limit { set &= ~set_of(knot) }
+  while members(node_count, set).size > limit {
+    remaining = all.filter(knot => set_of(knot) & set != 0)
+    linked = remaining.flat_map(knot => knot.links.map(link => all[link.knot]))
+    lowest = remaining.last_where(knot => not linked.has(knot)) else panic("the links form a cycle")
+    set &= ~set_of(lowest)
   }
 
-  // What remains has to stand by itself.
-  all.filter(knot => with_linked(all, knot) & ~set == 0).sum(set_of)
+  set
 }
 
 fn set_of(knot: Knot) -> Int { knot.nodes.sum(node => 1 << node) }
