@@ -1,7 +1,7 @@
 # Notes
 
 ## Open questions about the spec
-- **What if a limit leaves out a knot that a higher-ranked one hangs on?** A link can point down the ranking, so only leaving knots out from the bottom, as the ticket for limits says, can break rule 11. That ticket doesn't name the rule, so it's kept: whatever hangs on a knot that's left out goes too. With the edges 0-1:20, 1-2:7, 2-3:2 and 3-4:6, the knots are ranked [0, 1], [3, 4], [2]. For node 3 and a limit of 4, the extract is [0, 1]. The ticket's words give [0, 1, 3, 4], where [3, 4] would weigh 6 and not 8. The answers differ only where rule 11 would break, but there a report loses a tight group that had room. Should rule 11 give way for an extract that's been cut down?
+None.
 
 ## Rules that must always hold
 1. No set that has my forced nodes is denser than the one that I'm given, and that one has them all.
@@ -18,6 +18,8 @@
 12. An extract never has more nodes than its limit, and has each knot whole or not at all.
 13. A limit never adds a node, and one that the extract already meets changes nothing.
 14. Each chosen node is either in the extract or listed as left out, and never both.
+15. A knot is left out only while the extract is over its limit, and never while a remaining knot links to it.
+16. Raising a limit never takes a node out of the extract.
 
 ## Other rules
 - A graph with no nodes has no layers and no knots.
@@ -26,7 +28,6 @@
 - Forced or chosen nodes can be given in any order, and one that's given twice counts once.
 - Knots are ranked by own density, highest first. Ties go to the earlier layer, and then to the knot with the lowest node.
 - Without a limit, an extract has the chosen nodes' knots, and those that their links lead to, however many links away. It has nothing else.
-- An extract that's over its limit loses whole knots, from the bottom of the whole graph's ranking up, until it fits. Then it loses each knot whose links lead to one that's gone. Holding a chosen node doesn't protect a knot, and none is put back to fill spare room.
 - The chosen nodes that were left out are listed in ascending order, each once.
 - If the input has several faults, the first bad edge is reported, then the total weight, and then the first bad forced node. Within an edge, `a` comes first, then `b`, and then its weight. `find` only says that there are no nodes if nothing else is wrong.
 - `extract` reports the first bad edge, then the total weight, then the first bad chosen node, and then an empty choice, even if the graph has no nodes. A limit that leaves nothing comes after all of those.

@@ -89,7 +89,7 @@ Knots are ranked by own density, highest first. Ties go to the earlier layer, an
 
 An `Extract` has its `nodes` in ascending order, the `weight` of all the edges among them, and its `density`. Its `left_out` lists the chosen nodes that a limit left out, ascending and each once.
 
-**Give a limit** if an extract could be too large to hand over. That's the most nodes that it may have, as a `Limit`, which is an Int from 0 up. An extract that's over it loses whole knots, from the bottom of the ranking up, until it fits. Holding a chosen node doesn't protect a knot, and none is put back to fill spare room. A knot that hangs on one that's left out goes too, however high it ranks, so that the rest still stands by itself. An extract can therefore end up far below its limit. If even its top knot is too large, the call fails with `:limit_too_low`. A negative limit isn't a `Limit`, so like a negative `node_count`, it panics in your own code before the call.
+**Give a limit** if an extract could be too large to hand over. That's the most nodes that it may have, as a `Limit`, which is an Int from 0 up. While an extract is over it, the lowest-ranked of its knots that none of its remaining knots links to is left out. That may free a knot of any rank, so they're all looked at again each time. It stops as soon as it fits, and what remains still stands by itself. Holding a chosen node doesn't protect a knot, and none is put back to fill spare room. Knots go whole, so one large knot can still leave an extract well short of its limit. If even its top knot is too large, the call fails with `:limit_too_low`. A negative limit isn't a `Limit`, so like a negative `node_count`, it panics in your own code before the call.
 
 ## What you can rely on
 **These rules are proved,** on every input.
@@ -106,6 +106,7 @@ An `Extract` has its `nodes` in ascending order, the `weight` of all the edges a
 - Without a limit, an extract has the chosen nodes' knots, all that their links lead to, and nothing else.
 - With a limit, it loses just the knots that "Give a limit" says it does. The limit is refused if the extract's highest-ranked knot doesn't fit, and not otherwise.
 - An extract never has more nodes than its limit. It has each knot whole or not at all, and never without those that it links to. Its weight and density are right.
+- An extract that's been cut down is short of its limit by less than one of the knots that it lost.
 - A limit never adds a node, and one that the extract already meets changes nothing.
 - Each chosen node is either in the extract or listed as left out, and never both. No other node is listed.
 

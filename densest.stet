@@ -127,8 +127,8 @@ pub fn knots(node_count: Size, edges: [Edge], forced: [Int] = []) -> List<Knot> 
 // Returns what backs up a finding about the `chosen` nodes: their knots, the knots that those link
 // to, and so on. Unlike forcing a node, choosing one doesn't change the layers.
 //
-// If that's more than `limit` nodes, the lowest-ranked knots are left out until it fits, and then
-// so are any that hang on those. It fails with :limit_too_low if no knot remains.
+// While that's more than `limit` nodes, it leaves out the lowest-ranked knot that no remaining knot
+// links to. It fails with :limit_too_low if no knot remains.
 pub fn extract(node_count: Size, edges: [Edge], chosen: [Int], limit: Limit? = none) -> Extract
     fails Problem {
   spec is_good_choice = chosen.size > 0 and is_valid(node_count, edges, chosen)

@@ -1,10 +1,10 @@
 // Gathers the part of a graph that backs up some chosen nodes.
 
-part proofs/reaching, proofs/trimming
+part proofs/cutting, proofs/reaching, proofs/trimming
 
 import ./fraction { Fraction, one_lowest_form }
 import ./input { Edge, Limit, Problem, is_valid }
-import ./knot { Knot, are_orderly, is_density, roots_rank_first, weight_inside }
+import ./knot { Knot, Link, are_orderly, is_density, roots_rank_first, weight_inside }
 import ./layer { is_ascending }
 import ./partition { are_owners, is_partition, owners }
 import ./sums { filter_is_listing, is_listing, item, listing_is_counted, one_ascending_order }
@@ -60,16 +60,59 @@ pub spec fn fits(size: Int, limit: Limit?) -> Bool {
   if limit is some(most) { size <= most } else { true }
 }
 
-// Whether a needed knot is there just if it fits along with those that rank above it, and those
-// that it links to are there too.
+// A set of knots is a list of marks, one for each position in the ranking.
+spec fn is_marked(marks: [Bool], at: Int) -> Bool { 0 <= at < marks.size and marks[at] }
+
+// How many nodes the marked knots have, among the first `count`.
+spec fn marked_size(knots: [Knot], marks: [Bool], count: Int) -> Int {
+  decreases max(count, 0)
+  claim result >= 0
+
+  if not 0 < count <= knots.size { return 0 }
+  marked_size(knots, marks, count - 1)
+    + if is_marked(marks, count - 1) { knots[count - 1].nodes.size } else { 0 }
+}
+
+// Whether the knot at `holder` is marked, and links to the one at `at`.
+spec fn holds(knots: [Knot], marks: [Bool], holder: Int, at: Int) -> Bool {
+  holder < knots.size
+    and is_marked(marks, holder)
+    and any link in knots[holder].links { link.knot == at }
+}
+
+spec fn is_free(knots: [Knot], marks: [Bool], at: Int) -> Bool {
+  is_marked(marks, at) and every holder in 0..knots.size { not holds(knots, marks, holder, at) }
+}
+
+// The position of the lowest-ranked free knot among the first `count`, or -1 if there's none.
+spec fn lowest_free(knots: [Knot], marks: [Bool], count: Int) -> Int {
+  decreases max(count, 0)
+  claim result == -1 or (result < count and is_free(knots, marks, result))
+  claim every at in result + 1..count { not is_free(knots, marks, at) }
+
+  if count <= 0 { return -1 }
+  if is_free(knots, marks, count - 1) { count - 1 } else { lowest_free(knots, marks, count - 1) }
+}
+
+// The rule for a limit: while the knots are over it, the lowest-ranked free one is left out.
+spec fn trimmed(knots: [Knot], marks: [Bool], limit: Int) -> [Bool] {
+  decreases marks.count(is_in => is_in)
+  claim result.size == marks.size
+
+  lowest = lowest_free(knots, marks, knots.size)
+  if marked_size(knots, marks, knots.size) <= limit or lowest < 0 { return marks }
+  trimmed(knots, marks.with_item_at(lowest, false), limit)
+}
+
+spec fn needed_knots(knots: [Knot], chosen: [Int]) -> [Bool] {
+  knots.map(knot => every node in knot.nodes { is_needed(knots, chosen, node) })
+}
+
+// Whether these nodes have just the knots that the rule leaves.
 pub spec fn is_trimmed(knots: [Knot], chosen: [Int], limit: Int, nodes: [Int]) -> Bool {
   opaque
-  every at, knot in knots {
-    has_all(nodes, knot)
-      == ((every node in knot.nodes { is_needed(knots, chosen, node) })
-        and needed_size(knots, chosen, at + 1) <= limit
-        and has_linked(knots, knot, nodes))
-  }
+  kept = trimmed(knots, needed_knots(knots, chosen), limit)
+  every at, knot in knots { has_all(nodes, knot) == is_marked(kept, at) }
 }
 
 // Whether there's room for the highest-ranked of the knots that are needed.
@@ -143,8 +186,7 @@ pub fn gather(
   proof reached_are_needed(knots, knot_of, chosen, starts, is_reached)
   if limit is some(most) {
     proof marked_size_counts_nodes(knots, knot_of, is_reached, knots.size)
-    drop_lowest(knots, most, edit is_kept)
-    drop_unsupported(knots, edit is_kept)
+    trim(knots, most, edit is_kept)
     proof top_knot_decides(knots, is_reached, most, is_kept)
     if not is_kept.has(true) { fail :limit_too_low(most) }
   }
@@ -208,56 +250,62 @@ fn follow_links(knots: [Knot], starts: [Int]) -> List<Bool> {
   is_reached
 }
 
-// Leaves out knots from the bottom of the ranking until the rest fit. So a knot stays just if it
-// fits along with all those above it.
-fn drop_lowest(knots: [Knot], limit: Limit, edit is_kept: List<Bool>) {
-  proved require is_kept.size == knots.size,
-    marked_size(knots, is_kept, knots.size) <= Int.max_value()
-  claim is_kept.size == knots.size
-  claim every at, is_in in is_kept { is_in == has_room(knots, old is_kept, limit, at) }
-  claim never panics
-
-  var size = 0
-  for at, knot in knots {
-    invariant size == marked_size(knots, old is_kept, at) and is_kept.size == knots.size
-
-    if is_kept[at] { size += knot.nodes.size }
-    if size > limit { is_kept[at] = false }
-  }
-}
-
-// Leaves out each knot whose links lead to one that's gone. It would have lost some of its weight,
-// and the extract wouldn't stand by itself (rule 11 in NOTES.md).
-fn drop_unsupported(knots: [Knot], edit is_kept: List<Bool>) {
+// While the kept knots are over the limit, leaves out the lowest-ranked that none of them links to.
+fn trim(knots: [Knot], limit: Limit, edit is_kept: List<Bool>) {
   proved require is_kept.size == knots.size, links_lead_back(knots)
-  claim is_kept.size == knots.size
-  claim every at, knot in knots {
-    is_kept[at] == ((old is_kept)[at] and is_supported(knot, is_kept))
+  proved require marked_size(knots, is_kept, knots.size) <= Int.max_value()
+  claim is_kept == trimmed(knots, old is_kept, limit)
+  claim never panics
+  claim terminates
+
+  // For each knot, how many of those that are kept link to it.
+  var holders = List.filled(knots.size, 0), size = 0
+  for at, knot in knots {
+    invariant size == marked_size(knots, is_kept, at) and holders.size == knots.size
+    invariant every each, count in holders { count == holder_count(knots, is_kept, each, at) }
+
+    if not is_kept[at] { continue }
+    size += knot.nodes.size
+    for done, link in knot.links {
+      invariant holders.size == knots.size
+      invariant every each, count in holders {
+        count == holder_count(knots, is_kept, each, at) + Int(leads_to(knot.links[..done], each))
+      }
+
+      holders[link.knot] += 1
+    }
   }
 
-  claim never panics
-
-  // A link can point either way in the ranking, but always to an earlier layer.
-  order = positions_by_layer(knots)
-  for done, at in order {
-    invariant every each, knot in knots {
-      is_kept[each]
-        == ((old is_kept)[each] and (not order[..done].has(each) or is_supported(knot, is_kept)))
+  // A knot that's still held when its turn comes gets another turn once it's been freed.
+  var waiting = Heap.of(List<Int>.filled_by(knots.size, at => at), ranks_lower)
+  while size > limit and waiting.pop(ranks_lower) is some(at) {
+    invariant is_kept.size == knots.size and holders.size == knots.size
+    invariant trimmed(knots, is_kept, limit) == trimmed(knots, old is_kept, limit)
+    invariant size == marked_size(knots, is_kept, knots.size)
+    invariant every each, count in holders {
+      count == holder_count(knots, is_kept, each, knots.size)
     }
 
-    if knots[at].links.any(link => not is_kept[link.knot]) { is_kept[at] = false }
+    invariant has_free_knots(waiting.items(), is_kept, holders)
+    decreases (is_kept.count(is_in => is_in), waiting.size)
+
+    if not is_kept[at] or holders[at] > 0 { continue }
+    prove at == lowest_free(knots, is_kept, knots.size)
+    proof knot_is_unmarked(knots, is_kept, at, knots.size)
+    is_kept[at] = false
+    size -= knots[at].nodes.size
+    for done, link in knots[at].links {
+      invariant holders.size == knots.size and has_free_knots(waiting.items(), is_kept, holders)
+      invariant every each, count in holders {
+        count
+          == holder_count(knots, is_kept, each, knots.size)
+            + Int(leads_to(knots[at].links[done..], each))
+      }
+
+      holders[link.knot] -= 1
+      if holders[link.knot] == 0 { waiting.push(link.knot, ranks_lower) }
+    }
   }
 }
 
-fn positions_by_layer(knots: [Knot]) -> List<Int> {
-  claim every at: Int { result.has(at) == (0 <= at < knots.size) }
-  claim every j in 0..result.size {
-    every i in 0..j { knots[result[i]].layer <= knots[result[j]].layer }
-  }
-
-  claim never panics
-
-  var order = List<Int>.filled_by(knots.size, at => at)
-  order.sort_by_int(at => knots[at].layer)
-  order
-}
+fn ranks_lower(at: Int, other: Int) -> Bool { at > other }

@@ -2,8 +2,6 @@
 
 part of extract
 
-spec fn is_marked(marks: [Bool], at: Int) -> Bool { 0 <= at < marks.size and marks[at] }
-
 // Whether the starts are marked, and no link leaves the marked knots.
 spec fn is_closed(knots: [Knot], starts: [Int], marks: [Bool]) -> Bool {
   (every at in starts { is_marked(marks, at) }) and every at, knot in knots {

@@ -17,20 +17,6 @@ spec fn is_supported(knot: Knot, marks: [Bool]) -> Bool {
   every link in knot.links { is_marked(marks, link.knot) }
 }
 
-// How many nodes the marked knots have, among the first `count`.
-spec fn marked_size(knots: [Knot], marks: [Bool], count: Int) -> Int {
-  decreases max(count, 0)
-  claim result >= 0
-
-  if not 0 < count <= knots.size { return 0 }
-  marked_size(knots, marks, count - 1)
-    + if is_marked(marks, count - 1) { knots[count - 1].nodes.size } else { 0 }
-}
-
-spec fn has_room(knots: [Knot], marks: [Bool], limit: Int, at: Int) -> Bool {
-  is_marked(marks, at) and marked_size(knots, marks, at + 1) <= limit
-}
-
 // Whether the marked knots are those of the extract with no limit.
 spec fn marks_needed(knots: [Knot], knot_of: [Int], chosen: [Int], marks: [Bool]) -> Bool {
   marks.size == knots.size
@@ -40,12 +26,6 @@ spec fn marks_needed(knots: [Knot], knot_of: [Int], chosen: [Int], marks: [Bool]
     and every count in 0..=knots.size {
       needed_size(knots, chosen, count) == marked_size(knots, marks, count)
     }
-}
-
-spec fn marks_trimmed(knots: [Knot], is_reached: [Bool], limit: Int, is_kept: [Bool]) -> Bool {
-  is_kept.size == knots.size and every at, knot in knots {
-    is_kept[at] == (has_room(knots, is_reached, limit, at) and is_supported(knot, is_kept))
-  }
 }
 
 proof fn reached_are_needed(
@@ -93,44 +73,6 @@ proof fn marked_size_counts_nodes(knots: [Knot], knot_of: [Int], marks: [Bool], 
   }
 }
 
-proof fn kept_knots_fit(
-  knots: [Knot],
-  is_reached: [Bool],
-  limit: Int,
-  is_kept: [Bool],
-  count: Int,
-) {
-  require marks_trimmed(knots, is_reached, limit, is_kept), limit >= 0, 0 <= count <= knots.size
-  decreases count
-  claim marked_size(knots, is_kept, count) <= min(limit, marked_size(knots, is_reached, count))
-
-  if count > 0 { kept_knots_fit(knots, is_reached, limit, is_kept, count - 1) }
-}
-
-// If everything fits, each layer's knots stay, since those of the layers before it did.
-proof fn met_limit_keeps_all(
-  knots: [Knot],
-  is_reached: [Bool],
-  limit: Int,
-  is_kept: [Bool],
-  at: Int,
-) {
-  require marks_trimmed(knots, is_reached, limit, is_kept), links_lead_back(knots)
-  require every each, knot in knots {
-    not is_marked(is_reached, each) or is_supported(knot, is_reached)
-  }
-
-  require marked_size(knots, is_reached, knots.size) <= limit, 0 <= at < knots.size
-  decreases max(knots[at].layer, 0)
-  claim is_kept[at] == is_marked(is_reached, at)
-
-  prove every link in knots[at].links {
-    is_kept[link.knot] == is_marked(is_reached, link.knot)
-  } by {
-    met_limit_keeps_all(knots, is_reached, limit, is_kept, link.knot)
-  }
-}
-
 proof fn trimmed_nodes_are_right(
   knots: [Knot],
   knot_of: [Int],
@@ -145,23 +87,24 @@ proof fn trimmed_nodes_are_right(
     links_lead_back(knots)
   require chosen.size > 0, marks_needed(knots, knot_of, chosen, is_reached)
   require if limit is some(most) {
-    marks_trimmed(knots, is_reached, most, is_kept) and is_kept.has(true)
+    is_kept == trimmed(knots, is_reached, most) and is_kept.has(true)
   } else {
     is_kept == is_reached
   }
 
   require is_listing(nodes, knot_of.size, node => is_marked(is_kept, item(knot_of, node)))
   claim has_right_nodes(knots, chosen, limit, nodes)
-  claim nodes.size > 0 and fits(nodes.size, limit)
+  claim nodes.size > 0 and fits(nodes.size, limit) and uses_its_room(knots, chosen, limit, nodes)
 
   nodes_follow_marks(knots, knot_of, is_kept, nodes)
   if limit is some(most) {
-    kept_knots_fit(knots, is_reached, most, is_kept, knots.size)
+    trimming_only_removes(knots, is_reached, most)
+    trimming_keeps_support(knots, is_reached, most)
+    trimming_fits(knots, is_reached, most)
     prove every at, knot in knots { knot_of[knot.nodes[0]] == at }
-    if marked_size(knots, is_reached, knots.size) <= most {
-      prove every at, is_in in is_kept { is_in == is_reached[at] } by {
-        met_limit_keeps_all(knots, is_reached, most, is_kept, at)
-      }
+    prove needed_knots(knots, chosen) == is_reached
+    if marked_size(knots, is_reached, knots.size) > most {
+      last_to_go_had_no_room(knots, is_reached, most)
     }
   }
 }
@@ -184,42 +127,26 @@ proof fn nodes_follow_marks(knots: [Knot], knot_of: [Int], marks: [Bool], nodes:
   prove every at, knot in knots { nodes.has(knot.nodes[0]) == marks[at] }
 }
 
-// If the top knot fits, something stays, however many knots lose what they hang on.
+// The top knot links to nothing, so it's the last to go.
 proof fn top_knot_decides(knots: [Knot], is_reached: [Bool], limit: Int, is_kept: [Bool]) {
-  require marks_trimmed(knots, is_reached, limit, is_kept), is_closed(knots, [], is_reached)
+  require is_kept == trimmed(knots, is_reached, limit), is_reached.size == knots.size, limit >= 0
+  require is_closed(knots, [], is_reached), is_reached.has(true)
   require are_sets(knots), links_lead_back(knots), roots_rank_first(knots)
   claim is_kept.has(true)
     == any count in 1..=knots.size { 0 < marked_size(knots, is_reached, count) <= limit }
 
+  top = is_reached.find(true) else 0
+  root_is_reached(knots, is_reached, top)
+  prove root_of(knots, top) == top
+  top_knot_goes_last(knots, is_reached, limit, top)
   prove every count in 1..=knots.size {
-    if 0 < marked_size(knots, is_reached, count) <= limit { is_kept.has(true) }
+    size = marked_size(knots, is_reached, count)
+    size == 0 or size >= knots[top].nodes.size
   } by {
-    some_knot_stays(knots, is_reached, limit, is_kept, count)
+    size_starts_at_top(knots, is_reached, top, count)
   }
-}
 
-proof fn some_knot_stays(
-  knots: [Knot],
-  is_reached: [Bool],
-  limit: Int,
-  is_kept: [Bool],
-  count: Int,
-) {
-  require marks_trimmed(knots, is_reached, limit, is_kept), is_closed(knots, [], is_reached)
-  require links_lead_back(knots), roots_rank_first(knots)
-  require 0 < count <= knots.size, 0 < marked_size(knots, is_reached, count) <= limit
-  decreases count
-  claim is_kept.has(true)
-
-  last = count - 1
-  if is_marked(is_reached, last) {
-    root_is_reached(knots, is_reached, last)
-
-    // The root ranks no lower, so it has room too, and it has no links to lose.
-    prove root_of(knots, last) <= last
-  } else {
-    some_knot_stays(knots, is_reached, limit, is_kept, last)
-  }
+  size_starts_at_top(knots, is_reached, top, top + 1)
 }
 
 // Where following each knot's first link ends.
