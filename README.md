@@ -107,7 +107,7 @@ An `Extract` has its `nodes` in ascending order, the `weight` of all the edges a
 - With a limit, it loses just the knots that "Give a limit" says it does. The limit is refused if the extract's highest-ranked knot doesn't fit, and not otherwise.
 - An extract never has more nodes than its limit. It has each knot whole or not at all, and never without those that it links to. Its weight and density are right.
 - An extract that's been cut down is short of its limit by less than one of the knots that it lost.
-- A limit never adds a node, and one that the extract already meets changes nothing.
+- A limit never adds a node, and one that the extract already meets changes nothing. Raising a limit never takes a node out, or gets the call refused.
 - Each chosen node is either in the extract or listed as left out, and never both. No other node is listed.
 
 The proofs don't say how long a call takes or how much memory it needs. A graph that's too large for memory stops the program, and doesn't give a `Problem`. Each node takes about 70 bytes even if it has no edges, or about 230 in `knots` and `extract`, so number your nodes without large gaps, as the demo does. The layers are also checked as they're made, in linear time, against the flows that the search leaves. That check is proved to pass.

@@ -141,6 +141,9 @@ pub spec fn has_right_nodes(knots: [Knot], chosen: [Int], limit: Limit?, nodes: 
   full_size = needed_size(knots, chosen, knots.size)
   (every knot in knots { backs_up_knot(knots, knot, nodes) })
     and (every node in nodes { is_needed(knots, chosen, node) })
+    and (every node in nodes {
+      any knot in knots { knot.nodes.has(node) }
+    })
     and (not fits(full_size, limit) or (backs_up(knots, chosen, nodes) and nodes.size == full_size))
     and if limit is some(most) { is_trimmed(knots, chosen, most, nodes) } else { true }
 }

@@ -1,7 +1,7 @@
 // Rules that compare two calls.
 
 import ./densest { Edge, Limit, extract, knots }
-import ./extract as extracts { met_limit_changes_nothing }
+import ./extract as extracts { higher_limit_keeps_nodes, met_limit_changes_nothing }
 
 // A limit never adds a node, and one that the extract already meets changes nothing.
 pub fn limit_only_removes(node_count: Size, edges: [Edge], chosen: [Int], limit: Limit) -> Bool {
@@ -13,4 +13,28 @@ pub fn limit_only_removes(node_count: Size, edges: [Edge], chosen: [Int], limit:
 
   proof met_limit_changes_nothing(edges, knots(node_count, edges), chosen, limit, whole, limited)
   limited == whole
+}
+
+// Raising a limit never takes a node out of the extract, or gets it refused.
+pub fn higher_limit_only_adds(
+  node_count: Size,
+  edges: [Edge],
+  chosen: [Int],
+  lower: Limit,
+  higher: Limit,
+) -> Bool {
+  require lower <= higher
+  claim result
+
+  small = extract(node_count, edges, chosen, lower) catch _ { return true }
+  large = extract(node_count, edges, chosen, higher) catch _ { return false }
+  proof higher_limit_keeps_nodes(
+    knots(node_count, edges),
+    chosen,
+    lower,
+    higher,
+    small.nodes,
+    large.nodes,
+  )
+  small.nodes.all(node => large.nodes.has(node))
 }

@@ -108,6 +108,18 @@ proof fn trimming_fits(knots: [Knot], marks: [Bool], limit: Int) {
   }
 }
 
+// Knots go in the same order whatever the limit is, so a lower one only stops later.
+proof fn lower_limit_trims_more(knots: [Knot], marks: [Bool], lower: Int, higher: Int) {
+  require lower <= higher
+  decreases marks.count(is_in => is_in)
+  claim trimmed(knots, marks, lower) == trimmed(knots, trimmed(knots, marks, higher), lower)
+
+  lowest = lowest_free(knots, marks, knots.size)
+  if lowest >= 0 {
+    lower_limit_trims_more(knots, marks.with_item_at(lowest, false), lower, higher)
+  }
+}
+
 // The position of the last knot that a limit leaves out, if it leaves out any.
 spec fn last_to_go(knots: [Knot], marks: [Bool], limit: Int) -> Int {
   decreases marks.count(is_in => is_in)

@@ -191,6 +191,24 @@ pub proof fn met_limit_changes_nothing(
   none_is_left_out(chosen, limited.nodes, limited.left_out)
 }
 
+pub proof fn higher_limit_keeps_nodes(
+  knots: [Knot],
+  chosen: [Int],
+  lower: Limit,
+  higher: Limit,
+  small: [Int],
+  large: [Int],
+) {
+  require has_right_nodes(knots, chosen, lower, small),
+    has_right_nodes(knots, chosen, higher, large)
+  require lower <= higher
+  claim every node in small { large.has(node) }
+
+  needed = needed_knots(knots, chosen)
+  lower_limit_trims_more(knots, needed, lower, higher)
+  trimming_only_removes(knots, trimmed(knots, needed, higher), lower)
+}
+
 proof fn none_is_left_out(chosen: [Int], nodes: [Int], left_out: [Int]) {
   require lists_left_out(chosen, nodes, left_out), every node in chosen { nodes.has(node) }
   claim left_out.size == 0
