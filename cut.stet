@@ -4,11 +4,11 @@
 // flows from nodes whose load is above the candidate to those whose load is below it. Once no more
 // can flow, the nodes that have no way to pass any on are the dense side of a minimum cut.
 //
-// The flow is found by push-relabel, with help from sweep.stet where that's slow. The graph
-// library's max_flow won't do, since its capacities are u32s, and these are weights times the
-// candidate's denominator.
+// The flow is found by push-relabel, with help from strands.stet and sweep.stet where that's slow.
+// The graph library's max_flow won't do, since its capacities are u32s, and these are weights times
+// the candidate's denominator.
 
-part sweep, proofs/building, proofs/labels, proofs/network, proofs/progress
+part strands, sweep, proofs/building, proofs/labels, proofs/network, proofs/progress
 
 import ./fraction { Fraction }
 import ./input { Edge, is_graph }
@@ -31,7 +31,12 @@ pub fn minimum_cut(own_weights: [Int], edges: [Edge], candidate: Fraction) -> Cu
   claim terminates
 
   var network = Network(own_weights, edges, candidate)
-  network.flow_along_forest()
+  if network.find_rungs(edges) is some(is_rung) {
+    network.flow_along_strands(is_rung)
+  } else {
+    network.flow_along_forest()
+  }
+
   network.maximize_flow()
   proof flow_is_cut(network)
   Cut {
@@ -182,27 +187,54 @@ fn Network.flow_along_forest(edit self) {
   claim @is_sound() and @trial == old @trial and @labels == old @labels
   claim never panics
 
-  for down in reverse @spanning_forest() {
+  @settle_inward(@spanning_forest(is_rung: List.filled(@arcs.size, false)))
+}
+
+fn Network.settle_inward(edit self, forest: [Int]) {
+  proved require @is_sound(), @has_arcs(forest)
+  claim @is_sound() and @trial == old @trial and @labels == old @labels
+  claim never panics
+
+  for down in reverse forest {
     Arc { target: child, opposite: up, .. } = @arcs[down]
     @settle(child, up)
   }
 }
 
-// Returns the arcs from parents to children, in breadth-first order.
-fn Network.spanning_forest(self) -> List<Int> {
-  proved require @is_linked()
-  claim every at in result { 0 <= at < @arcs.size }
+// Returns the arcs from parents to children, in breadth-first order. A rung is only taken when no
+// other arc leads on, so each strand's arcs come together, after the rung that enters it.
+fn Network.spanning_forest(self, is_rung: [Bool]) -> List<Int> {
+  proved require @is_linked(), is_rung.size == @arcs.size
+  claim @has_arcs(result)
   claim never panics
   claim terminates
 
   var forest = List<Int>(), is_reached = List.filled(@excess.size, false), done = 0
+  var rungs = Deque<Int>()
   for root in 0..@excess.size {
+    invariant @has_arcs(forest)
+      and done <= forest.size
+      and every at in rungs { 0 <= at < @arcs.size }
+
     if replace(edit is_reached[root], true) { continue }
     var node: Int = root
     loop {
+      invariant @has_arcs(forest)
+        and done <= forest.size
+        and every at in rungs { 0 <= at < @arcs.size }
       decreases is_reached.count(each => not each) + forest.size - done
 
       for at in @first_arc[node]..@first_arc[node + 1] {
+        if is_rung[at] {
+          rungs.push_back(at)
+        } else if not replace(edit is_reached[@arcs[at].target], true) {
+          forest.push(at)
+        }
+      }
+
+      while done == forest.size and rungs.pop_front() is some(at) {
+        invariant @has_arcs(forest) and done <= forest.size
+
         if not replace(edit is_reached[@arcs[at].target], true) { forest.push(at) }
       }
 

@@ -1,4 +1,5 @@
 import random
+import ./bench/strands { grid, ladder }
 
 const triangle_with_tail = [
   Edge { a: 0, b: 1, weight: 2 },
@@ -110,4 +111,28 @@ test "one sweep finishes a long path, whichever it carries" {
 test "bits are counted in both halves of an i128" {
   most = i128(u64.max_value())
   expect [i128(0), 1, most, most + 1, i128.max_value()].map(bit_count) == [0, 1, 64, 65, most_bits]
+}
+
+fn network_at_own_density(node_count: Size, edges: [Edge]) -> Network {
+  weight = edges.sum(edge => edge.weight)
+  Network(List.filled(node_count, 0), edges, Fraction(weight, node_count))
+}
+
+test "a grid's lighter edges are rungs, and one even part on each leaves nothing to push" {
+  (across, down) = each((1, 1000), (1000, 1), (2, 3))
+  edges = grid(7 * 11, each(7, 11), across, down)
+  var network = network_at_own_density(7 * 11, edges)
+  is_rung = network.find_rungs(edges) else panic("the grid has no strands")
+  expect network.arcs_from_a.map(at => is_rung[at])
+    == edges.map(edge => edge.weight == min(across, down))
+
+  forest = network.spanning_forest(is_rung)
+  network.flow_across_rungs(forest, is_rung)
+  network.settle_inward(forest)
+  expect network.excess.all(excess => excess == 0)
+}
+
+test "a path, an even grid and a ladder whose weights only differ by chance have no strands" {
+  edges = each(ladder(300, 1, 1), grid(300, 10, 5, 5), ladder(300, 2, 1_000_000))
+  expect network_at_own_density(300, edges).find_rungs(edges) is none
 }

@@ -48,6 +48,10 @@ spec fn Network.has_arc(self, node: Int, at: Int) -> Bool {
   0 <= node < @first_arc.size - 1 and @first_arc[node] <= at < @first_arc[node + 1]
 }
 
+spec fn Network.has_arcs(self, positions: [Int]) -> Bool {
+  every at in positions { 0 <= at < @arcs.size }
+}
+
 // Every position that the network stores is in range.
 spec fn Network.is_linked(self) -> Bool {
   @has_sizes()

@@ -67,3 +67,21 @@ test "every limit, on random trees whose links often point down the ranking" (se
 
   expect_limits_to_agree(8, edges, List.filled_by(1 + rng.below(6), _ => rng.below(8)))
 }
+
+// The rungs differ, and some weigh nothing, so they can't all take an even part.
+test "random ladders and grids of heavy chains" (seed: u64) {
+  var rng = random.new(seed), edges = List<Edge>()
+  (width, light) = (2 + rng.below(3), [1, 10, Int.max_value() / 100][rng.below(3)])
+  for a in 0..9 {
+    if a >= width {
+      edges.push(Edge { a, b: a - width, weight: 6 * light + rng.below(2 * light) })
+    }
+
+    if a % width > 0 {
+      edges.push(Edge { a, b: a - 1, weight: rng.below(light + 1) })
+    }
+  }
+
+  rng.shuffle(edit edges)
+  expect_agreement(9, edges, List.filled_by(rng.below(3), _ => rng.below(9)))
+}
