@@ -1,15 +1,15 @@
-// Times the package on a graph of each shape. Its argument is the number of nodes.
+// Times the package on a graph of each shape, or of just the one that's named.
 import densest
 import ./shapes { Shape }
 
 fn main() -> u8 {
-  node_count = requested_size() else {
-    Log.line("usage: bench NODES")
+  (node_count, requested) = request() else {
+    Log.line("usage: bench NODES [SHAPE]")
     return 2
   }
 
   all_nodes = List<Int>.filled_by(node_count, node => node)
-  for shape in Shape.all {
+  for shape in requested {
     edges = shape.edges(node_count)
     start = Clock.monotonic()
     best = densest.find(node_count, edges)
@@ -34,7 +34,12 @@ fn main() -> u8 {
   0
 }
 
-fn requested_size() -> Size? {
-  [argument] = Env.args() else return none
-  Size.of(try argument.to_int())
+fn request() -> (Size, List<Shape>)? {
+  args = Env.args()
+  node_count = try Size.of(try (try args.first()).to_int())
+  match args {
+    [_] => (node_count, copy Shape.all[..])
+    [_, name] => (node_count, [try Shape.from_name(try name.utf8())])
+    else => none
+  }
 }

@@ -1,6 +1,7 @@
 // Large graphs of the shapes that are common, or hard for a flow algorithm.
 import densest { Edge }
 import random
+import ./strands
 
 pub type Shape =
   | scattered
@@ -19,6 +20,10 @@ pub type Shape =
   | path_with_shortcuts
   | ladder
   | fan
+  | ladder_with_light_rungs
+  | grid_with_heavy_columns
+  | grid_with_gaps
+  | joined_to_recent
 
 // Returns the edges of a graph of `node_count` nodes.
 pub fn Shape.edges(self, node_count: Size) -> List<Edge> {
@@ -75,6 +80,14 @@ pub fn Shape.edges(self, node_count: Size) -> List<Edge> {
       :fan => {
         edges.push(Edge { a, b: a - 1, weight: nearly_even(edit rng) })
         if a >= 2 { edges.push(Edge { a, b: 0, weight: nearly_even(edit rng) }) }
+      }
+      :ladder_with_light_rungs => return strands.ladder(node_count, rails: 3, rung: 1)
+      :grid_with_heavy_columns => return strands.grid(node_count, width, across: 1, down: 10)
+      :grid_with_gaps => {
+        return strands.grid(node_count, width, across: 1, down: 1).filter(_ => not rng.chance(0.01))
+      }
+      :joined_to_recent => for _ in 0..2 {
+        edges.push(Edge { a, b: a - 1 - rng.below(min(a, 60)), weight: nearly_even(edit rng) })
       }
     }
   }
