@@ -113,11 +113,11 @@ An `Extract` has its `nodes` in ascending order, the `weight` of all the edges a
 The proofs don't say how long a call takes or how much memory it needs. A graph that's too large for memory stops the program, and doesn't give a `Problem`. Each node takes about 70 bytes even if it has no edges, or about 230 in `knots` and `extract`, so number your nodes without large gaps, as the demo does. The layers are also checked as they're made, in linear time, against the flows that the search leaves. That check is proved to pass.
 
 **These are only tested.**
-- An extract stands by itself. If you keep only its nodes, renumbered in order, and the edges among them, you get the same knots, with the same weights and densities. Layers and links are renumbered too. That's tried on random graphs of up to 60 nodes, with every limit and with none, and on sixteen shapes of 300 with none.
+- An extract stands by itself. If you keep only its nodes, renumbered in order, and the edges among them, you get the same knots, with the same weights and densities. Layers and links are renumbered too. That's tried on random graphs of up to 60 nodes, with every limit and with none, and on twenty shapes of 300 with none.
 - The wording of each `Problem`, and how a `Fraction` is printed or turned into a float.
-- Speed. There are limits on processor time for six paths and trees of 500,000 nodes, five long graphs with cycles of 200,000, and sixteen random patterns of 150,000. `knots` and `extract` have them for five graphs of 200,000, and an extract with a limit for two. Other graphs may be slower.
+- Speed. There are limits on processor time for six paths and trees of 500,000 nodes, five long graphs with cycles of 200,000, and sixteen random patterns of 150,000. `knots` and `extract` have them for five graphs of 200,000, and an extract with a limit for two. All four calls have them for six ladders with light rungs and grids that are heavier one way, of up to a million nodes, and `layers` for 24 more that are drawn at random. Other graphs may be slower.
 
-The tests also compare the package with trying every set, on all simple graphs of five nodes and on random weighted ones of up to nine. They run `find` and `layers` on sixteen shapes of 50,000 nodes, with and without forced nodes, and with weights that add up to exactly the limit.
+The tests also compare the package with trying every set, on all simple graphs of five nodes and on random weighted ones of up to nine. They run `find` and `layers` on twenty shapes of 50,000 nodes, with and without forced nodes, and with weights that add up to exactly the limit.
 
 `stet add` takes a minute or two the first time. It proves only some of the claims again on your machine, and `stet prove deps` proves them all. It counts 3 guards and 9 loops as unproved, and says that claims may rule those out. To use the claims that do, write `claim never panics` and `claim terminates` on your function that calls the package. A program that says `must not panic` or `must terminate` can't use it yet.
 
@@ -135,13 +135,23 @@ bench/main.stet gave these times on one core, for a million nodes. Its memory pe
 
 | Graph | Edges | `find` | `layers` |
 |-|-:|-:|-:|
-| Random, with weights | 5 million | 15 s | 15 s |
-| With hubs, like a social network | 5 million | 22 s | 26 s |
-| Grids | 2 million | up to 7 s | up to 17 s |
-| Paths and trees, with no repeated edges | 1 million | up to 0.5 s | up to 2.6 s |
-| Paths with repeated or extra edges, a ladder and a fan | up to 2 million | up to 33 s | up to 35 s |
-| A long, thin ribbon of even density | 3 million | 39 s | 38 s |
+| Paths and trees, with no repeated edges | 1 million | up to 0.6 s | up to 2.6 s |
+| A full grid, with weight 1 across and 10 down | 2 million | 0.9 s | 0.9 s |
+| A ladder of three heavy rails, with rungs of weight 1 | 1.7 million | 2.1 s | 2.2 s |
+| Full square grids, with unit or random weights | 2 million | up to 12 s | up to 25 s |
+| Random, with weights | 5 million | 18 s | 18 s |
+| With hubs, like a social network | 5 million | 26 s | 31 s |
+| Paths with repeated or extra edges, a ladder with heavy rungs, and a fan | up to 2 million | up to 33 s | up to 33 s |
+| A long, thin ribbon of even density | 3 million | 59 s | 60 s |
+| A grid of unit weights, with a random 1% of its edges missing | 2 million | **107 s** | **109 s** |
+| Each node joined to two of the 60 before it, by weights from 1,000,000 to 1,000,099 | 2 million | **195 s** | **195 s** |
 
-`knots` and `extract` run `layers`, and then need up to about a second more for a million nodes, even if each is a knot. A limit added less than half a second, with nearly a million knots left out.
+Another machine may take half as long. `knots` and `extract` run `layers`, and then need up to about a second more for a million nodes, even if each is a knot. A limit added less than half a second, with nearly a million knots left out.
 
-Long graphs of nearly even density are the slowest, since weight has to flow from end to end. From half a million nodes to four million, a ladder, a fan and a path with repeated edges took 7 to 14 times as long.
+**Some graphs can still take minutes.** They're large and of nearly even density, with many cycles and no short way across, so that weight has to flow a long way by many routes. At about a million nodes, allow minutes for:
+- Grids and other lattices that have gaps or small differences in weight. That includes a grid that's heavier one way, once some of its edges are missing.
+- Networks where each newcomer joins a few recent nodes, and other long ribbons.
+
+The time for such a graph can depend on how it's numbered and listed, and it grows faster than the graph does. From half a million nodes to four million, a ladder with heavy rungs, a fan and a path with repeated edges took 7 to 14 times as long, so those take minutes too at that size.
+
+Ladders of two to four heavy rails with light rungs, and full grids that have one weight across and another down, took a few seconds in every order that was tried.
