@@ -224,7 +224,10 @@ fn Network.spanning_forest(self, is_rung: [Bool]) -> List<Int> {
         and every at in rungs { 0 <= at < @arcs.size }
       decreases is_reached.count(each => not each) + forest.size - done
 
+      spec most = is_reached.count(each => not each) + forest.size
       for at in @first_arc[node]..@first_arc[node + 1] {
+        invariant is_reached.count(each => not each) + forest.size == most
+
         if is_rung[at] {
           rungs.push_back(at)
         } else if not replace(edit is_reached[@arcs[at].target], true) {
@@ -234,6 +237,7 @@ fn Network.spanning_forest(self, is_rung: [Bool]) -> List<Int> {
 
       while done == forest.size and rungs.pop_front() is some(at) {
         invariant @has_arcs(forest) and done <= forest.size
+        invariant is_reached.count(each => not each) + forest.size == most
 
         if not replace(edit is_reached[@arcs[at].target], true) { forest.push(at) }
       }
