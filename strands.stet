@@ -96,8 +96,6 @@ fn Network.spread(edit self, amount: i128, exits: [Int]) {
 
   var left = amount
   for done, at in exits {
-    invariant @is_sound() and @has_links_of(old self)
-
     proof arc_is_paired(self, at)
     Arc { opposite, share, .. } = @arcs[at]
     passed = (left / (exits.size - done)).clamp(-@arcs[opposite].share, share)

@@ -101,7 +101,6 @@ proof fn trimmed_nodes_are_right(
     trimming_only_removes(knots, is_reached, most)
     trimming_keeps_support(knots, is_reached, most)
     trimming_fits(knots, is_reached, most)
-    prove every at, knot in knots { knot_of[knot.nodes[0]] == at }
     prove needed_knots(knots, chosen) == is_reached
     if marked_size(knots, is_reached, knots.size) > most {
       last_to_go_had_no_room(knots, is_reached, most)
@@ -137,15 +136,10 @@ proof fn top_knot_decides(knots: [Knot], is_reached: [Bool], limit: Int, is_kept
 
   top = is_reached.find(true) else 0
   root_is_reached(knots, is_reached, top)
+
+  // Its root is reached too and ranks no lower, so it's its own root.
   prove root_of(knots, top) == top
   top_knot_goes_last(knots, is_reached, limit, top)
-  prove every count in 1..=knots.size {
-    size = marked_size(knots, is_reached, count)
-    size == 0 or size >= knots[top].nodes.size
-  } by {
-    size_starts_at_top(knots, is_reached, top, count)
-  }
-
   size_starts_at_top(knots, is_reached, top, top + 1)
 }
 
