@@ -119,7 +119,7 @@ The proofs don't say how long a call takes or how much memory it needs. A graph 
 
 The tests also compare the package with trying every set, on all simple graphs of five nodes and on random weighted ones of up to nine. They run `find` and `layers` on twenty shapes of 50,000 nodes, with and without forced nodes, and with weights that add up to exactly the limit.
 
-`stet add` takes a minute or two the first time. It proves only some of the claims again on your machine, and `stet prove deps` proves them all. It counts 3 guards and 9 loops as unproved, and says that claims may rule those out. To use the claims that do, write `claim never panics` and `claim terminates` on your function that calls the package. A program that says `must not panic` or `must terminate` can't use it yet.
+`stet add` takes a minute or two the first time. It proves only some of the claims again on your machine, and `stet prove deps` proves them all. It counts 4 guards and 10 loops as unproved, and says that claims may rule those out. To use the claims that do, write `claim never panics` and `claim terminates` on your function that calls the package. A program that says `must not panic` or `must terminate` can't use it yet.
 
 | To read | See |
 |-|-|
