@@ -154,4 +154,4 @@ Another machine may take half as long. `knots` and `extract` run `layers`, and t
 
 The time for such a graph can depend on how it's numbered and listed, and it grows faster than the graph does. From half a million nodes to four million, a ladder with heavy rungs, a fan and a path with repeated edges took 7 to 14 times as long, so those take minutes too at that size.
 
-Ladders of two to four heavy rails with light rungs, and full grids that have one weight across and another down, took a few seconds in every order that was tried.
+Full grids that have one weight across and another down took at most 4 s, in each of some 300 sizes and listings of up to a million nodes. Ladders of two to four heavy rails with light rungs mostly took a second or two. The slowest of some 550 took 11 s for half a million nodes, and 33 s for 900,000, both with forced nodes.
