@@ -1,13 +1,6 @@
 // Cases that were worked out by hand.
 import densest { Edge, Fraction, Layer, Problem }
-
-pub fn edges_of(triples: [(Int, Int, Int)]) -> List<Edge> {
-  triples.map(((a, b, weight)) => Edge { a, b, weight })
-}
-
-fn summary(layers: [Layer]) -> Text {
-  layers.map(layer => "{layer.nodes} at {layer.density}").join(", ")
-}
+import ./helpers { edges_of, layers_text }
 
 // Node 4 has no edges.
 const triangle_with_tail = edges_of([(0, 1, 3), (1, 2, 2), (2, 0, 2), (2, 3, 1)])
@@ -15,22 +8,23 @@ const triangle_with_tail = edges_of([(0, 1, 3), (1, 2, 2), (2, 0, 2), (2, 3, 1)]
 test "a later layer counts its edges to the earlier ones" {
   expect densest.find(5, triangle_with_tail)
     == Layer { nodes: [0, 1, 2], weight: 7, density: Fraction(7, 3) }
-  expect summary(densest.layers(5, triangle_with_tail)) == "[0, 1, 2] at 7/3, [3] at 1, [4] at 0"
+  expect layers_text(densest.layers(5, triangle_with_tail))
+    == "[0, 1, 2] at 7/3, [3] at 1, [4] at 0"
 }
 
 test "sets that tie are united, even if they aren't connected" {
   edges = edges_of([(0, 5, 2), (1, 2, 1), (2, 3, 1), (3, 1, 1), (4, 6, 1), (7, 8, 1)])
-  expect summary(densest.layers(9, edges)) == "[0, 1, 2, 3, 5] at 1, [4, 6, 7, 8] at 1/2"
+  expect layers_text(densest.layers(9, edges)) == "[0, 1, 2, 3, 5] at 1, [4, 6, 7, 8] at 1/2"
 }
 
 test "a loop counts once, and repeated edges add up" {
   edges = edges_of([(0, 0, 2), (1, 2, 3), (2, 1, 2)])
-  expect summary(densest.layers(3, edges)) == "[1, 2] at 5/2, [0] at 2"
+  expect layers_text(densest.layers(3, edges)) == "[1, 2] at 5/2, [0] at 2"
 }
 
 test "a graph with no weight is one layer" {
-  expect summary(densest.layers(3, [])) == "[0, 1, 2] at 0"
-  expect summary(densest.layers(3, edges_of([(0, 1, 0)]))) == "[0, 1, 2] at 0"
+  expect layers_text(densest.layers(3, [])) == "[0, 1, 2] at 0"
+  expect layers_text(densest.layers(3, edges_of([(0, 1, 0)]))) == "[0, 1, 2] at 0"
 }
 
 test "a graph with no nodes has no layers" {
@@ -45,7 +39,7 @@ test "the smallest difference is seen at the largest total weight" {
 }
 
 test "a forced node joins the first layer, and counts toward its size" {
-  expect summary(densest.layers(5, triangle_with_tail, forced: [4]))
+  expect layers_text(densest.layers(5, triangle_with_tail, forced: [4]))
     == "[0, 1, 2, 4] at 7/4, [3] at 1"
 }
 
@@ -58,7 +52,7 @@ test "forced nodes can lower the density enough for others to be worth adding" {
 
 test "every node can be forced, in any order and more than once" {
   layers = densest.layers(5, triangle_with_tail, forced: [4, 2, 2, 0, 1, 3])
-  expect summary(layers) == "[0, 1, 2, 3, 4] at 8/5"
+  expect layers_text(layers) == "[0, 1, 2, 3, 4] at 8/5"
 }
 
 test "an invalid graph gets no answer" {
@@ -67,7 +61,8 @@ test "an invalid graph gets no answer" {
   expect densest.layers(5, triangle_with_tail, forced: [5]) fails :unknown_forced_node(5)
 }
 
-fn expect_refusal(node_count: Size, edges: [Edge], forced: [Int], expected: Problem) {
+// `find`, `layers` and `knots` all have to report this problem.
+fn expect_no_layers(node_count: Size, edges: [Edge], forced: [Int], expected: Problem) {
   expect densest.find(node_count, edges, forced) fails problem and problem == expected
   expect densest.layers(node_count, edges, forced) fails problem and problem == expected
   expect densest.knots(node_count, edges, forced) fails problem and problem == expected
@@ -76,21 +71,21 @@ fn expect_refusal(node_count: Size, edges: [Edge], forced: [Int], expected: Prob
 test "faults are reported in order: each edge, the total weight, and each forced node" {
   var edges = edges_of([(0, 1, Int.max_value()), (0, 1, 1), (7, 8, -2), (9, 0, 1)])
   forced: List<Int> = [1, 6, -5]
-  expect_refusal(2, edges, forced, :unknown_node(2, 7))
+  expect_no_layers(2, edges, forced, :unknown_node(2, 7))
   edges[2].a = 0
-  expect_refusal(2, edges, forced, :unknown_node(2, 8))
+  expect_no_layers(2, edges, forced, :unknown_node(2, 8))
   edges[2].b = 0
-  expect_refusal(2, edges, forced, :negative_weight(2, -2))
+  expect_no_layers(2, edges, forced, :negative_weight(2, -2))
   edges[2].weight = 0
-  expect_refusal(2, edges, forced, :unknown_node(3, 9))
+  expect_no_layers(2, edges, forced, :unknown_node(3, 9))
   edges[3].a = 0
-  expect_refusal(2, edges, forced, :too_heavy)
+  expect_no_layers(2, edges, forced, :too_heavy)
   edges[0].weight = 1
-  expect_refusal(2, edges, forced, :unknown_forced_node(6))
-  expect_refusal(7, edges, forced, :unknown_forced_node(-5))
+  expect_no_layers(2, edges, forced, :unknown_forced_node(6))
+  expect_no_layers(7, edges, forced, :unknown_forced_node(-5))
 }
 
 test "any other fault is reported ahead of having no nodes" {
-  expect_refusal(0, edges_of([(0, 0, 1)]), [], :unknown_node(0, 0))
-  expect_refusal(0, [], [0], :unknown_forced_node(0))
+  expect_no_layers(0, edges_of([(0, 0, 1)]), [], :unknown_node(0, 0))
+  expect_no_layers(0, [], [0], :unknown_forced_node(0))
 }

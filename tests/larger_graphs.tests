@@ -1,5 +1,6 @@
 // Graphs that are too large for the model. The package's own check would panic at a wrong answer,
-// so these show that the search gets there, and try some laws that no claim states.
+// so these show that the search gets there. They also try laws that need no model. No claim states
+// two of those: that numbering doesn't matter, and that an extract stands by itself.
 import densest { Edge, Fraction, Knot, Link }
 import random
 import ../bench/shapes { Shape }
