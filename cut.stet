@@ -41,7 +41,7 @@ pub fn minimum_cut(own_weights: [Int], edges: [Edge], candidate: Fraction) -> Cu
   network.maximize_flow()
   proof flow_is_cut(network)
   Cut {
-    is_dense: network.labels.map(label => label == network.cut_off),
+    is_dense: network.labels.map(label => label == network.cut_off_label()),
     shares: network.arcs_from_a.map(at => network.arcs[at].share),
   }
 }

@@ -136,3 +136,20 @@ test "a path, an even grid and a ladder whose weights only differ by chance have
   edges = each(ladder(300, 1, 1), grid(300, 10, 5, 5), ladder(300, 2, 1_000_000))
   expect network_at_own_density(300, edges).find_rungs(edges) is none
 }
+
+// Returns whether a ring of light edges is made of strands, once it has these heavy ones too.
+fn has_strands(node_count: Size, heavy: [Edge]) -> Bool {
+  edges = List<Edge>.filled_by(node_count, a => Edge { a, b: (a + 1) % node_count }) + heavy
+  network_at_own_density(node_count, edges).find_rungs(edges) is not none
+}
+
+test "heavy couples are strands too" {
+  expect has_strands(10, List.filled_by(5, a => Edge { a, b: a + 5, weight: 1000 }))
+}
+
+test "a heavy tree is a strand too, if it has 99% of the nodes" {
+  (node_count, fewest) = each((100, 99), (199, 198), (200, 198))
+  star = List.filled_by(fewest - 1, a => Edge { a: a + 1, b: 0, weight: 1000 })
+  expect has_strands(node_count, star)
+  expect not has_strands(node_count, star[1..])
+}

@@ -8,6 +8,7 @@ data Arc { target: Int, opposite: Int, share: i128 }
 
 // Every amount is scaled by the candidate's denominator, which makes it a whole number.
 type Network {
+  node_count: Size,
   // A node's arcs are those in first_arc[node]..first_arc[node + 1].
   arcs: List<Arc>,
   first_arc: List<Int>,
@@ -17,12 +18,13 @@ type Network {
   excess: List<i128>,
   // A lower bound on each node's distance from one that has room.
   labels: List<Int>,
-  // The label of a node that can't reach one that has room.
-  cut_off: Size,
   trial: ProofOnly<Trial>,
   // For each arc, the position of its edge.
   edge_ids: ProofOnly<List<Int>>,
 }
+
+// The label of a node that can't reach one that has room. No real distance is this long.
+fn Network.cut_off_label(self) -> Size { @node_count }
 
 fn Network.new(own_weights: [Int], edges: [Edge], candidate: Fraction) -> Network {
   spec trial = Trial { own_weights, edges, candidate }
@@ -77,12 +79,12 @@ fn Network.new(own_weights: [Int], edges: [Edge], candidate: Fraction) -> Networ
   }
 
   network = Network {
+    node_count,
     arcs,
     first_arc,
     arcs_from_a,
     excess,
     labels: List.filled(node_count, 0),
-    cut_off: node_count,
     trial: proof_only(trial),
     edge_ids: proof_only(draft.edge_ids),
   }

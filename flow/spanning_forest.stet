@@ -31,9 +31,9 @@ fn Network.spanning_forest(self, is_rung: [Bool]) -> List<Int> {
   claim never panics
   claim terminates
 
-  var forest = List<Int>(), is_reached = List.filled(@excess.size, false), done = 0
+  var forest = List<Int>(), is_reached = List.filled(@node_count, false), done = 0
   var rungs = Deque<Int>()
-  for root in 0..@excess.size {
+  for root in 0..@node_count {
     invariant @has_arcs(forest)
       and done <= forest.size
       and every at in rungs { 0 <= at < @arcs.size }

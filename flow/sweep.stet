@@ -44,7 +44,7 @@ fn Network.sweep(edit self, cargo: Cargo) -> Bool {
   claim terminates
 
   order = @widest_first(cargo)
-  var is_before = List.filled(@cut_off, false), has_moved = false
+  var is_before = List.filled(@node_count, false), has_moved = false
   for node in order { is_before[node] = true }
   for node in reverse order {
     is_before[node] = false
@@ -68,22 +68,22 @@ const most_bits = 127
 // those the one that has waited longest.
 fn Network.widest_first(self, cargo: Cargo) -> List<Int> {
   proved require @is_linked()
-  claim every node in result { 0 <= node < @cut_off }
+  claim every node in result { 0 <= node < @node_count }
   claim never panics
   claim terminates
 
   // A node's width is how much it could pass to those that are listed. There's a queue for each
   // number of bits that a width can have, and a node joins another as its width grows.
-  var widths = List.filled(@cut_off, i128(0)), queues = List.filled(most_bits + 1, Deque<Int>())
+  var widths = List.filled(@node_count, i128(0)), queues = List.filled(most_bits + 1, Deque<Int>())
   for node, excess in @excess {
-    invariant queues.size == most_bits + 1 and holds_nodes(queues, @cut_off)
+    invariant queues.size == most_bits + 1 and holds_nodes(queues, @node_count)
 
     if cargo.opposite().is_at(excess) { queues[most_bits].push_back(node) }
   }
 
-  var order = List<Int>(), is_listed = List.filled(@cut_off, false), top = most_bits
+  var order = List<Int>(), is_listed = List.filled(@node_count, false), top = most_bits
   while top > 0 {
-    invariant queues.size == most_bits + 1 and holds_nodes(queues, @cut_off)
+    invariant queues.size == most_bits + 1 and holds_nodes(queues, @node_count)
     invariant every width in widths { width >= 0 }
     decreases (is_listed.count(each => not each), top, queues[top].size)
 

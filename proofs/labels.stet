@@ -10,14 +10,14 @@ spec fn Network.is_level_at(self, labels: [Int], node: Int) -> Bool {
 }
 
 spec fn Network.labels_fit(self, labels: [Int]) -> Bool {
-  labels.size == @cut_off and every node, label in labels {
-    0 <= label <= @cut_off and (@excess[node] >= 0 or label == 0)
+  labels.size == @node_count and every node, label in labels {
+    0 <= label <= @cut_off_label() and (@excess[node] >= 0 or label == 0)
   }
 }
 
 // Whether each label is a lower bound on its node's distance from one that has room.
 spec fn Network.is_labeling(self, labels: [Int]) -> Bool {
-  @labels_fit(labels) and every node in 0..@cut_off { @is_level_at(labels, node) }
+  @labels_fit(labels) and every node in 0..@node_count { @is_level_at(labels, node) }
 }
 
 spec fn Network.bounds_labelings(self, labels: [Int]) -> Bool {
@@ -29,7 +29,9 @@ spec fn Network.bounds_labelings(self, labels: [Int]) -> Bool {
 }
 
 // No distance is just short of the cut-off label, if that's in use.
-spec fn Network.has_gap(self) -> Bool { not (@labels.has(@cut_off) and @labels.has(@cut_off - 1)) }
+spec fn Network.has_gap(self) -> Bool {
+  not (@labels.has(@cut_off_label()) and @labels.has(@cut_off_label() - 1))
+}
 
 spec fn Network.is_relabeled(self, before: Network) -> Bool {
   self == Network { ..before, labels: @labels } and @labels.size == before.labels.size
@@ -63,20 +65,20 @@ proof fn neighbor_is_reached(network: Network, labels: [Int], reached: [Int], do
   spec arc = network.arcs[at]
   spec next = labels.with_item_at(arc.target, labels[reached[done]] + 1)
 
-  require labels[arc.target] == network.cut_off, network.arcs[arc.opposite].share > 0
+  require labels[arc.target] == network.cut_off_label(), network.arcs[arc.opposite].share > 0
 
   claim network.has_searched(next, reached + [arc.target], done)
 }
 
 spec fn Network.is_active(self, node: Int) -> Bool {
-  0 <= node < @cut_off and @excess[node] > 0 and @labels[node] < @cut_off
+  0 <= node < @node_count and @excess[node] > 0 and @labels[node] < @cut_off_label()
 }
 
 proof fn flow_is_cut(network: Network) {
   require network.is_flowing(), network.has_gap(), network.bounds_labelings(network.labels)
-  require every node in 0..network.cut_off { not network.is_active(node) }
+  require every node in 0..network.node_count { not network.is_active(node) }
 
-  spec dense = NodeSet { flags: network.labels.map(label => label == network.cut_off) }
+  spec dense = NodeSet { flags: network.labels.map(label => label == network.cut_off_label()) }
   claim network.trial.is_cut(network.shares(), dense)
   claim every at in network.arcs_from_a { 0 <= at < network.arcs.size }
 
@@ -96,7 +98,10 @@ proof fn flow_is_cut(network: Network) {
 
 proof fn nothing_leaks(network: Network, dense: NodeSet, id: Int) {
   require network.is_flowing(), network.has_gap(), 0 <= id < network.trial.edges.size
-  require every node, label in network.labels { dense.has(node) == (label == network.cut_off) }
+  require every node, label in network.labels {
+    dense.has(node) == (label == network.cut_off_label())
+  }
+
   claim network.trial.leak(network.shares(), dense, id) == 0
 }
 
@@ -104,16 +109,18 @@ proof fn nothing_leaks(network: Network, dense: NodeSet, id: Int) {
 proof fn stuck_is_cut_off(network: Network, set: NodeSet) {
   require network.is_sound(), network.bounds_labelings(network.labels)
   require network.trial.is_stuck(network.shares(), set)
-  claim every node, label in network.labels { not set.has(node) or label >= network.cut_off }
+  claim every node, label in network.labels {
+    not set.has(node) or label >= network.cut_off_label()
+  }
 
-  other = range_list(0, network.cut_off).map(node => set.pick(node, network.cut_off))
+  other = range_list(0, network.node_count).map(node => set.pick(node, network.cut_off_label()))
   prove every at, arc in network.arcs {
     network.arcs[arc.opposite].share <= 0 or not set.has(arc.target) or set.has(network.source(at))
   } by {
     arc_is_paired(network, at)
   }
 
-  prove every node in 0..network.cut_off { network.is_level_at(other, node) } by {
+  prove every node in 0..network.node_count { network.is_level_at(other, node) } by {
     prove every at in network.first_arc[node]..network.first_arc[node + 1] {
       network.source(at) == node
     } by {

@@ -36,10 +36,10 @@ spec fn Network.shares(self) -> List<Int> {
 }
 
 spec fn Network.has_sizes(self) -> Bool {
-  @trial.own_weights.size == @cut_off
-    and @excess.size == @cut_off
-    and @labels.size == @cut_off
-    and @first_arc.size == @cut_off + 1
+  @trial.own_weights.size == @node_count
+    and @excess.size == @node_count
+    and @labels.size == @node_count
+    and @first_arc.size == @node_count + 1
     and @arcs_from_a.size == @trial.edges.size
     and @edge_ids.size == @arcs.size
 }
@@ -115,7 +115,7 @@ spec fn Network.has_links_of(self, other: Network) -> Bool {
   @trial == other.trial
     and @first_arc == other.first_arc
     and @arcs.size == other.arcs.size
-    and @cut_off == other.cut_off
+    and @node_count == other.node_count
 }
 
 spec fn Network.is_after_push(self, before: Network, node: Int, at: Int, amount: Int) -> Bool {

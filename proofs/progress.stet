@@ -2,14 +2,14 @@
 
 part of cut
 
-spec fn Network.headroom(self) -> Int { @labels.sum(label => @cut_off - label) }
+spec fn Network.headroom(self) -> Int { @labels.sum(label => @cut_off_label() - label) }
 
 spec fn Network.height_of(self, node: Int) -> Int {
   item(@labels, node) * (@excess.get(node) else 0)
 }
 
 // The total height of all the excess. Room adds nothing, since its label is 0.
-spec fn Network.height(self) -> Int { range_list(0, @cut_off).sum(node => @height_of(node)) }
+spec fn Network.height(self) -> Int { range_list(0, @node_count).sum(node => @height_of(node)) }
 
 spec fn Network.is_ahead_of(self, before: Network) -> Bool {
   @headroom() < before.headroom()
@@ -32,8 +32,8 @@ spec fn Network.is_flowing(self) -> Bool { @is_sound() and @is_labeling(@labels)
 spec fn Network.is_in_round(self, round: Round) -> Bool {
   @is_flowing()
     and round.next_arc.size == @first_arc.size
-    and (every node in 0..@cut_off { @is_blocked(node, round.next_arc[node]) })
-    and every node in round.active { 0 <= node < @cut_off and @excess[node] >= 0 }
+    and (every node in 0..@node_count { @is_blocked(node, round.next_arc[node]) })
+    and every node in round.active { 0 <= node < @node_count and @excess[node] >= 0 }
 }
 
 proof fn progress_is_limited(network: Network) {
@@ -76,13 +76,13 @@ proof fn push_is_downhill(
   claim after.height() == before.height() - amount
 
   arc_is_level(before, node, at)
-  prove every each in 0..after.cut_off { after.is_level_at(after.labels, each) } by {
+  prove every each in 0..after.node_count { after.is_level_at(after.labels, each) } by {
     push_is_level(before, after, node, at, amount, each)
   }
 
-  prove every each in 0..after.cut_off { after.is_blocked(each, round.next_arc[each]) }
+  prove every each in 0..after.node_count { after.is_blocked(each, round.next_arc[each]) }
 
-  height_moves(before, after, node, before.arcs[at].target, amount, before.cut_off)
+  height_moves(before, after, node, before.arcs[at].target, amount, before.node_count)
 }
 
 proof fn push_is_level(
@@ -95,7 +95,7 @@ proof fn push_is_level(
 ) {
   require before.is_sound(), before.has_arc(from, at), after.is_after_push(before, from, at, amount)
   require amount >= 0, before.labels[before.arcs[at].target] < before.labels[from]
-  require 0 <= node < before.cut_off, before.is_level_at(before.labels, node)
+  require 0 <= node < before.node_count, before.is_level_at(before.labels, node)
   claim after.is_level_at(after.labels, node)
 
   prove every each in before.first_arc[node]..before.first_arc[node + 1] {
@@ -122,8 +122,8 @@ proof fn height_moves(before: Network, after: Network, from: Int, to: Int, amoun
 }
 
 proof fn relabel_is_level(before: Network, after: Network, node: Int, label: Int) {
-  require before.is_flowing(), 0 <= node < before.cut_off, before.excess[node] >= 0
-  require before.labels[node] <= label <= before.cut_off
+  require before.is_flowing(), 0 <= node < before.node_count, before.excess[node] >= 0
+  require before.labels[node] <= label <= before.cut_off_label()
   require after.is_relabeled(before), after.labels == before.labels.with_item_at(node, label)
   require every at in before.first_arc[node]..before.first_arc[node + 1] {
     before.arcs[at].share <= 0 or label <= before.labels[before.arcs[at].target] + 1
@@ -131,7 +131,7 @@ proof fn relabel_is_level(before: Network, after: Network, node: Int, label: Int
 
   claim after.is_flowing()
 
-  prove every each in 0..after.cut_off { after.is_level_at(after.labels, each) } by {
+  prove every each in 0..after.node_count { after.is_level_at(after.labels, each) } by {
     prove every at in before.first_arc[each]..before.first_arc[each + 1] {
       before.source(at) == each
     } by {
