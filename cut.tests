@@ -126,10 +126,19 @@ test "a grid's lighter edges are rungs, and one even part on each leaves nothing
   expect network.arcs_from_a.map(at => is_rung[at])
     == edges.map(edge => edge.weight == min(across, down))
 
-  forest = network.spanning_forest(is_rung)
+  forest = network.forest_of_strands(is_rung)
   network.flow_across_rungs(forest, is_rung)
   network.settle_inward(forest)
   expect network.excess.all(excess => excess == 0)
+}
+
+test "a plain forest goes breadth first, and one of strands finishes each strand before the next" {
+  // The strands are the columns 0, 2, 4 and 1, 3, 5.
+  edges = grid(6, 2, across: 1, down: 10)
+  network = network_at_own_density(6, edges)
+  is_rung = network.find_rungs(edges) else panic("the grid has no strands")
+  expect network.spanning_forest().map(at => network.arcs[at].target) == [2, 1, 4, 3, 5]
+  expect network.forest_of_strands(is_rung).map(at => network.arcs[at].target) == [2, 4, 1, 3, 5]
 }
 
 test "a path, an even grid and a ladder whose weights only differ by chance have no strands" {

@@ -9,7 +9,7 @@ fn Network.flow_along_forest(edit self) {
   claim @is_sound() and @trial == old @trial and @labels == old @labels
   claim never panics
 
-  @settle_inward(@spanning_forest(is_rung: List.filled(@arcs.size, false)))
+  @settle_inward(@spanning_forest())
 }
 
 fn Network.settle_inward(edit self, forest: [Int]) {
@@ -23,52 +23,63 @@ fn Network.settle_inward(edit self, forest: [Int]) {
   }
 }
 
-// Returns the arcs from parents to children, in breadth-first order. A rung is only taken when no
-// other arc leads on, so each strand's arcs come together, after the rung that enters it.
-fn Network.spanning_forest(self, is_rung: [Bool]) -> List<Int> {
-  proved require @is_linked(), is_rung.size == @arcs.size
+// Returns the arcs from parents to children, in breadth-first order.
+fn Network.spanning_forest(self) -> List<Int> {
+  proved require @is_linked()
   claim @has_arcs(result)
   claim never panics
   claim terminates
 
-  var forest = List<Int>(), is_reached = List.filled(@node_count, false), done = 0
-  var rungs = Deque<Int>()
+  var forest = Forest(@node_count)
   for root in 0..@node_count {
-    invariant @has_arcs(forest)
-      and done <= forest.size
-      and every at in rungs { 0 <= at < @arcs.size }
+    invariant forest.is_in(self)
 
-    if replace(edit is_reached[root], true) { continue }
-    var node: Int = root
-    loop {
-      invariant @has_arcs(forest)
-        and done <= forest.size
-        and every at in rungs { 0 <= at < @arcs.size }
-      decreases is_reached.count(each => not each) + forest.size - done
-
-      spec most = is_reached.count(each => not each) + forest.size
-      for at in @first_arc[node]..@first_arc[node + 1] {
-        invariant is_reached.count(each => not each) + forest.size == most
-
-        if is_rung[at] {
-          rungs.push_back(at)
-        } else if not replace(edit is_reached[@arcs[at].target], true) {
-          forest.push(at)
-        }
-      }
-
-      while done == forest.size and rungs.pop_front() is some(at) {
-        invariant @has_arcs(forest) and done <= forest.size
-        invariant is_reached.count(each => not each) + forest.size == most
-
-        if not replace(edit is_reached[@arcs[at].target], true) { forest.push(at) }
-      }
-
-      if done == forest.size { break }
-      node = @arcs[forest[done]].target
-      done += 1
-    }
+    if forest.reach(root) { @grow_tree(root, edit forest) }
   }
 
-  forest
+  forest.arcs
 }
+
+fn Network.grow_tree(self, root: Int, edit forest: Forest) {
+  proved require @is_linked(), forest.is_in(self), 0 <= root < @node_count
+  claim forest.is_in(self)
+  claim never panics
+  claim terminates
+
+  var node = root, done: Int = forest.arcs.size
+  loop {
+    invariant forest.is_in(self) and forest.most_arcs() == (old forest).most_arcs()
+    decreases forest.most_arcs() - done
+
+    for at in @first_arc[node]..@first_arc[node + 1] {
+      invariant forest.is_in(self) and forest.most_arcs() == (old forest).most_arcs()
+
+      if forest.reach(@arcs[at].target) { forest.arcs.push(at) }
+    }
+
+    if done == forest.arcs.size { return }
+    node = @arcs[forest.arcs[done]].target
+    done += 1
+  }
+}
+
+// A spanning forest that's still growing. Its arcs lead from parents to children.
+type Forest { arcs: List<Int>, is_reached: List<Bool> }
+
+fn Forest.new(node_count: Size) -> Forest {
+  Forest { arcs: [], is_reached: List.filled(node_count, false) }
+}
+
+// Marks a node as reached. Returns false if it was already.
+fn Forest.reach(edit self, node: Int) -> Bool {
+  proved require 0 <= node < @is_reached.size
+
+  not replace(edit @is_reached[node], true)
+}
+
+spec fn Forest.is_in(self, network: Network) -> Bool {
+  network.has_arcs(@arcs) and @is_reached.size == network.node_count
+}
+
+// Each new arc reaches a new node, so the forest can't grow past this.
+spec fn Forest.most_arcs(self) -> Int { @arcs.size + @is_reached.count(each => not each) }

@@ -57,12 +57,76 @@ fn Network.flow_along_strands(edit self, is_rung: [Bool]) {
   claim never panics
   claim terminates
 
-  forest = @spanning_forest(is_rung)
+  forest = @forest_of_strands(is_rung)
   @flow_across_rungs(forest, is_rung)
   @settle_inward(forest)
 
   // What's left has far to go, so the sweeps don't wait for any rounds.
   @sweep_back_and_forth(sweeps_in_head_start)
+}
+
+// Returns a spanning forest's arcs, in which each strand's come together, after the rung that
+// enters it. The strands are entered in breadth-first order.
+fn Network.forest_of_strands(self, is_rung: [Bool]) -> List<Int> {
+  proved require @is_linked(), is_rung.size == @arcs.size
+  claim @has_arcs(result)
+  claim never panics
+  claim terminates
+
+  var forest = Forest(@node_count), rungs = Deque<Int>()
+  for root in 0..@node_count {
+    invariant forest.is_in(self) and every at in rungs { 0 <= at < @arcs.size }
+
+    if forest.reach(root) { @grow_strand(root, is_rung, edit forest, edit rungs) }
+    while rungs.pop_front() is some(rung) {
+      invariant forest.is_in(self) and every at in rungs { 0 <= at < @arcs.size }
+      decreases (forest.most_arcs() - forest.arcs.size, rungs.size)
+
+      entry = @arcs[rung].target
+      if not forest.reach(entry) { continue }
+      forest.arcs.push(rung)
+      @grow_strand(entry, is_rung, edit forest, edit rungs)
+    }
+  }
+
+  forest.arcs
+}
+
+// Adds the rest of a node's strand to the forest, and queues the rungs that it meets.
+fn Network.grow_strand(
+  self,
+  entry: Int,
+  is_rung: [Bool],
+  edit forest: Forest,
+  edit rungs: Deque<Int>,
+) {
+  proved require @is_linked(), is_rung.size == @arcs.size, 0 <= entry < @node_count
+  proved require forest.is_in(self), every at in rungs { 0 <= at < @arcs.size }
+  claim forest.is_in(self) and every at in rungs { 0 <= at < @arcs.size }
+  claim forest.most_arcs() == (old forest).most_arcs() and forest.arcs.size >= old forest.arcs.size
+  claim never panics
+  claim terminates
+
+  var node = entry, done: Int = forest.arcs.size
+  loop {
+    invariant forest.is_in(self) and forest.most_arcs() == (old forest).most_arcs()
+    invariant every at in rungs { 0 <= at < @arcs.size }
+    decreases forest.most_arcs() - done
+
+    for at in @first_arc[node]..@first_arc[node + 1] {
+      invariant forest.is_in(self) and forest.most_arcs() == (old forest).most_arcs()
+
+      if is_rung[at] {
+        rungs.push_back(at)
+      } else if forest.reach(@arcs[at].target) {
+        forest.arcs.push(at)
+      }
+    }
+
+    if done == forest.arcs.size { return }
+    node = @arcs[forest.arcs[done]].target
+    done += 1
+  }
 }
 
 // From the forest's last strand to its first, each passes its total excess or room to earlier ones.
