@@ -127,7 +127,7 @@ The tests also compare the package with trying every set, on all simple graphs o
 | Why an answer that passes the check is right | evidence.stet and its parts in proofs/ |
 | Why the flow ends in a minimum cut | cut.stet, its parts and trial.stet |
 | Why the search ends and passes the check | search.stet and its parts |
-| Why the knots and extracts are right | partition.stet, ranking.stet, extract.stet and their parts |
+| Why the knots and extracts are right | partition.stet, ranking.stet, gathering.stet and their parts |
 | A file's code without its proofs | `stet doc FILE --code` |
 
 ## Speed

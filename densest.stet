@@ -7,8 +7,9 @@ pub module
 must not panic
 must terminate
 
-import ./extract as extracts { fits, gather, is_extract, leaves_something, uses_its_room }
+import ./extract as extracts { fits, is_extract, leaves_something, uses_its_room }
 import ./fraction
+import ./gathering { gather }
 import ./input { is_first_fault, is_first_fault_of_choice, is_valid, validate, validate_choice }
 import ./knot { is_knot, is_linked, is_ranked, is_weighed }
 import ./layer { densities_fall, is_densest, is_taken }
@@ -152,7 +153,7 @@ pub fn extract(node_count: Size, edges: [Edge], chosen: [Int], limit: Limit? = n
     every node in chosen { result.nodes.has(node) != result.left_out.has(node) }
   }
 
-  // If it's been cut down, it's short of its limit by less than one of the knots that it lost.
+  // If it's been trimmed, it's short of its limit by less than one of the knots that it lost.
   claim if succeeds {
     uses_its_room(knots(node_count, edges), chosen, limit, result.nodes)
   }

@@ -1,7 +1,7 @@
 // Rules that compare two calls.
 
 import ./densest { Edge, Limit, extract, knots }
-import ./extract as extracts { higher_limit_keeps_nodes, met_limit_changes_nothing }
+import ./gathering { higher_limit_keeps_nodes, met_limit_changes_nothing }
 
 // A limit never adds a node, and one that the extract already meets changes nothing.
 pub fn limit_only_removes(node_count: Size, edges: [Edge], chosen: [Int], limit: Limit) -> Bool {

@@ -1,6 +1,6 @@
 // Why the knots that links reach have just the nodes that an extract needs.
 
-part of extract
+part of gathering
 
 // Whether the starts are marked, and no link leaves the marked knots.
 spec fn is_closed(knots: [Knot], starts: [Int], marks: [Bool]) -> Bool {

@@ -1,209 +1,187 @@
-// Why the knots that a limit leaves have just the nodes that they should.
+// Why counting each knot's holders follows the rule for a limit, and what that rule leaves.
 
-part of extract
+part of gathering
 
-spec fn are_sets(knots: [Knot]) -> Bool {
-  every knot in knots { knot.nodes.size > 0 and is_ascending(knot.nodes) }
+spec fn leads_to(links: [Link], at: Int) -> Bool {
+  any link in links { link.knot == at }
 }
 
-spec fn links_lead_back(knots: [Knot]) -> Bool {
-  every knot in knots {
-    are_orderly(knots.size, knot.links)
-      and every link in knot.links { 0 <= knots[link.knot].layer < knot.layer }
-  }
+// How many of the first `count` knots hold the one at `at`.
+spec fn holder_count(knots: [Knot], marks: [Bool], at: Int, count: Int) -> Int {
+  decreases max(count, 0)
+  claim 0 <= result <= max(count, 0)
+  claim (result == 0) == every holder in 0..count { not holds(knots, marks, holder, at) }
+
+  if count <= 0 { return 0 }
+  holder_count(knots, marks, at, count - 1) + Int(holds(knots, marks, count - 1, at))
 }
 
-spec fn is_supported(knot: Knot, marks: [Bool]) -> Bool {
-  every link in knot.links { is_marked(marks, link.knot) }
+spec fn has_free_knots(waiting: [Int], marks: [Bool], holders: [Int]) -> Bool {
+  is_heap(waiting, ranks_lower)
+    and (every at in waiting { 0 <= at < holders.size })
+    and every at, count in holders { count > 0 or not is_marked(marks, at) or waiting.has(at) }
 }
 
-// Whether the marked knots are those of the extract with no limit.
-spec fn marks_needed(knots: [Knot], knot_of: [Int], chosen: [Int], marks: [Bool]) -> Bool {
-  marks.size == knots.size
-    and (every node in chosen { 0 <= node < knot_of.size and is_marked(marks, knot_of[node]) })
-    and (every at, knot in knots { not marks[at] or is_supported(knot, marks) })
-    and (every node, at in knot_of { is_needed(knots, chosen, node) == is_marked(marks, at) })
-    and every count in 0..=knots.size {
-      needed_size(knots, chosen, count) == marked_size(knots, marks, count)
-    }
-}
+proof fn knot_is_unmarked(knots: [Knot], marks: [Bool], gone: Int, count: Int) {
+  spec after = marks.with_item_at(gone, false)
 
-proof fn reached_are_needed(
-  knots: [Knot],
-  knot_of: [Int],
-  chosen: [Int],
-  starts: [Int],
-  is_reached: [Bool],
-) {
-  require are_owners(knot_of, knots.map(knot => knot.nodes)), are_starts(knot_of, chosen, starts)
-  require are_sets(knots), knots.size <= 1 << 48, knot_of.size <= 1 << 48
-  require is_reached.size == knots.size, is_closed(knots, starts, is_reached)
-  require every at, is_in in is_reached { not is_in or is_reachable(knots, starts, at) }
-  claim marks_needed(knots, knot_of, chosen, is_reached)
-
-  nodes = range_list(0, knot_of.size).filter(node => is_marked(is_reached, item(knot_of, node)))
-  filter_is_listing(knot_of.size, node => is_marked(is_reached, item(knot_of, node)))
-  kept_nodes_are_right(knots, knot_of, chosen, starts, is_reached, nodes)
-  sizes_agree(knots, knot_of, chosen, is_reached, knots.size)
-}
-
-proof fn sizes_agree(knots: [Knot], knot_of: [Int], chosen: [Int], marks: [Bool], end: Int) {
-  require are_owners(knot_of, knots.map(knot => knot.nodes)), 0 <= end <= knots.size
-  require every node, at in knot_of { is_needed(knots, chosen, node) == is_marked(marks, at) }
-  decreases end
-  claim every count in 0..=end {
-    needed_size(knots, chosen, count) == marked_size(knots, marks, count)
-  }
-
-  if end > 0 { sizes_agree(knots, knot_of, chosen, marks, end - 1) }
-}
-
-proof fn marked_size_counts_nodes(knots: [Knot], knot_of: [Int], marks: [Bool], count: Int) {
-  require are_owners(knot_of, knots.map(knot => knot.nodes)),
-    are_sets(knots),
-    0 <= count <= knots.size
+  require is_marked(marks, gone), 0 <= count <= knots.size
   decreases count
-  claim marked_size(knots, marks, count) == range_list(0, knot_of.size)
-    .count(node => item(knot_of, node) < count and is_marked(marks, item(knot_of, node)))
 
-  if count > 0 {
-    at = count - 1
-    marked_size_counts_nodes(knots, knot_of, marks, at)
-    listing_is_counted(knots[at].nodes, knot_of.size, node => item(knot_of, node) == at)
+  claim marked_size(knots, marks, count)
+    == marked_size(knots, after, count) + if gone < count { knots[gone].nodes.size } else { 0 }
+  claim every at in 0..knots.size {
+    holder_count(knots, marks, at, count)
+      == holder_count(knots, after, at, count) + Int(gone < count and holds(knots, marks, gone, at))
   }
+
+  if count > 0 { knot_is_unmarked(knots, marks, gone, count - 1) }
 }
 
-proof fn trimmed_nodes_are_right(
-  knots: [Knot],
-  knot_of: [Int],
-  chosen: [Int],
-  limit: Limit?,
-  is_reached: [Bool],
-  is_kept: [Bool],
-  nodes: [Int],
-) {
-  require are_owners(knot_of, knots.map(knot => knot.nodes)),
-    are_sets(knots),
-    links_lead_back(knots)
-  require chosen.size > 0, marks_needed(knots, knot_of, chosen, is_reached)
-  require if limit is some(most) {
-    is_kept == trimmed(knots, is_reached, most) and is_kept.has(true)
+// The position of a marked knot in from..end whose layer is the latest, or -1 if there's none.
+spec fn latest(knots: [Knot], marks: [Bool], from: Int, end: Int) -> Int {
+  decreases max(end, 0)
+  claim result == -1 or (from <= result < min(end, knots.size) and is_marked(marks, result))
+  claim end > knots.size or every at in from..end {
+    not is_marked(marks, at) or (result >= 0 and knots[at].layer <= knots[result].layer)
+  }
+
+  if not max(from, 0) < end <= knots.size { return -1 }
+  other = latest(knots, marks, from, end - 1)
+  if not is_marked(marks, end - 1) { return other }
+  if other >= 0 and knots[other].layer > knots[end - 1].layer { other } else { end - 1 }
+}
+
+// Links lead to earlier layers, so none of these knots holds the latest of them.
+proof fn some_knot_is_free(knots: [Knot], marks: [Bool], from: Int) {
+  require links_lead_back(knots), marks.size == knots.size, 0 <= from <= knots.size
+  require every at in 0..from { not marks[at] or knots[at].links.size == 0 }
+  claim lowest_free(knots, marks, knots.size) >= from
+    or marked_size(knots, marks, knots.size) == marked_size(knots, marks, from)
+
+  last = latest(knots, marks, from, knots.size)
+  if last >= 0 {
+    prove is_free(knots, marks, last)
   } else {
-    is_kept == is_reached
-  }
-
-  require is_listing(nodes, knot_of.size, node => is_marked(is_kept, item(knot_of, node)))
-  claim has_right_nodes(knots, chosen, limit, nodes)
-  claim nodes.size > 0 and fits(nodes.size, limit) and uses_its_room(knots, chosen, limit, nodes)
-
-  nodes_follow_marks(knots, knot_of, is_kept, nodes)
-  if limit is some(most) {
-    trimming_only_removes(knots, is_reached, most)
-    trimming_keeps_support(knots, is_reached, most)
-    trimming_fits(knots, is_reached, most)
-    prove needed_knots(knots, chosen) == is_reached
-    if marked_size(knots, is_reached, knots.size) > most {
-      last_to_go_had_no_room(knots, is_reached, most)
-    }
+    unmarked_add_nothing(knots, marks, from, knots.size)
   }
 }
 
-proof fn nodes_follow_marks(knots: [Knot], knot_of: [Int], marks: [Bool], nodes: [Int]) {
-  require are_owners(knot_of, knots.map(knot => knot.nodes)),
-    are_sets(knots),
-    marks.size == knots.size
-  require is_listing(nodes, knot_of.size, node => is_marked(marks, item(knot_of, node)))
-  claim nodes.size == marked_size(knots, marks, knots.size)
-  claim every at, knot in knots {
-    every node in knot.nodes { nodes.has(node) == marks[at] }
+proof fn unmarked_add_nothing(knots: [Knot], marks: [Bool], from: Int, end: Int) {
+  require 0 <= from <= end <= knots.size, every at in from..end { not is_marked(marks, at) }
+  decreases end
+  claim marked_size(knots, marks, end) == marked_size(knots, marks, from)
+
+  if from < end { unmarked_add_nothing(knots, marks, from, end - 1) }
+}
+
+proof fn trimming_only_removes(knots: [Knot], marks: [Bool], limit: Int) {
+  decreases marks.count(is_in => is_in)
+  claim every at, is_in in trimmed(knots, marks, limit) { marks[at] or not is_in }
+
+  lowest = lowest_free(knots, marks, knots.size)
+  if lowest >= 0 {
+    trimming_only_removes(knots, marks.with_item_at(lowest, false), limit)
   }
-
-  claim every at, knot in knots { has_all(nodes, knot) == marks[at] }
-  claim every knot in knots { has_linked(knots, knot, nodes) == is_supported(knot, marks) }
-
-  marked_size_counts_nodes(knots, knot_of, marks, knots.size)
-  listing_is_counted(nodes, knot_of.size, node => is_marked(marks, item(knot_of, node)))
-  prove every at, knot in knots { nodes.has(knot.nodes[0]) == marks[at] }
 }
 
-// The top knot links to nothing, so it's the last to go.
-proof fn top_knot_decides(knots: [Knot], is_reached: [Bool], limit: Int, is_kept: [Bool]) {
-  require is_kept == trimmed(knots, is_reached, limit), is_reached.size == knots.size, limit >= 0
-  require is_closed(knots, [], is_reached), is_reached.has(true)
-  require are_sets(knots), links_lead_back(knots), roots_rank_first(knots)
-  claim is_kept.has(true)
-    == any count in 1..=knots.size { 0 < marked_size(knots, is_reached, count) <= limit }
+proof fn trimming_keeps_support(knots: [Knot], marks: [Bool], limit: Int) {
+  require is_closed(knots, [], marks)
+  decreases marks.count(is_in => is_in)
+  claim is_closed(knots, [], trimmed(knots, marks, limit))
 
-  top = is_reached.find(true) else 0
-  root_is_reached(knots, is_reached, top)
-
-  // Its root is reached too and ranks no lower, so it's its own root.
-  prove root_of(knots, top) == top
-  top_knot_goes_last(knots, is_reached, limit, top)
-  size_starts_at_top(knots, is_reached, top, top + 1)
-}
-
-// Where following each knot's first link ends.
-spec fn root_of(knots: [Knot], at: Int) -> Int {
-  decreases if 0 <= at < knots.size { max(knots[at].layer, 0) } else { 0 }
-
-  if not links_lead_back(knots) or not 0 <= at < knots.size or knots[at].links.size == 0 {
-    return at
+  lowest = lowest_free(knots, marks, knots.size)
+  if lowest >= 0 {
+    trimming_keeps_support(knots, marks.with_item_at(lowest, false), limit)
   }
-
-  root_of(knots, knots[at].links[0].knot)
 }
 
-proof fn root_is_reached(knots: [Knot], is_reached: [Bool], at: Int) {
-  spec root = root_of(knots, at)
+proof fn trimming_fits(knots: [Knot], marks: [Bool], limit: Int) {
+  require links_lead_back(knots), marks.size == knots.size, limit >= 0
+  decreases marks.count(is_in => is_in)
+  claim marked_size(knots, trimmed(knots, marks, limit), knots.size) <= limit
 
-  require links_lead_back(knots), is_closed(knots, [], is_reached)
-  require 0 <= at < knots.size, is_marked(is_reached, at)
-  decreases max(knots[at].layer, 0)
-
-  claim 0 <= root < knots.size and is_marked(is_reached, root) and knots[root].links.size == 0
-  claim root == at or knots[root].layer < knots[at].layer
-
-  if knots[at].links.size > 0 { root_is_reached(knots, is_reached, knots[at].links[0].knot) }
+  some_knot_is_free(knots, marks, 0)
+  lowest = lowest_free(knots, marks, knots.size)
+  if lowest >= 0 {
+    trimming_fits(knots, marks.with_item_at(lowest, false), limit)
+  }
 }
 
-pub proof fn met_limit_changes_nothing(
-  edges: [Edge],
-  knots: [Knot],
-  chosen: [Int],
-  limit: Limit,
-  whole: Extract,
-  limited: Extract,
-) {
-  require is_extract(edges, knots, chosen, none, whole), 0 < whole.nodes.size <= limit
-  require is_extract(edges, knots, chosen, limit, limited)
-  claim limited == whole
-
-  one_ascending_order(limited.nodes, whole.nodes)
-  one_lowest_form(limited.density, whole.density)
-  none_is_left_out(chosen, whole.nodes, whole.left_out)
-  none_is_left_out(chosen, limited.nodes, limited.left_out)
-}
-
-pub proof fn higher_limit_keeps_nodes(
-  knots: [Knot],
-  chosen: [Int],
-  lower: Limit,
-  higher: Limit,
-  small: [Int],
-  large: [Int],
-) {
-  require has_right_nodes(knots, chosen, lower, small),
-    has_right_nodes(knots, chosen, higher, large)
+// Knots go in the same order whatever the limit is, so a lower one only stops later.
+proof fn lower_limit_trims_more(knots: [Knot], marks: [Bool], lower: Int, higher: Int) {
   require lower <= higher
-  claim every node in small { large.has(node) }
+  decreases marks.count(is_in => is_in)
+  claim trimmed(knots, marks, lower) == trimmed(knots, trimmed(knots, marks, higher), lower)
 
-  needed = needed_knots(knots, chosen)
-  lower_limit_trims_more(knots, needed, lower, higher)
-  trimming_only_removes(knots, trimmed(knots, needed, higher), lower)
+  lowest = lowest_free(knots, marks, knots.size)
+  if lowest >= 0 {
+    lower_limit_trims_more(knots, marks.with_item_at(lowest, false), lower, higher)
+  }
 }
 
-proof fn none_is_left_out(chosen: [Int], nodes: [Int], left_out: [Int]) {
-  require lists_left_out(chosen, nodes, left_out), every node in chosen { nodes.has(node) }
-  claim left_out.size == 0
+// The position of the last knot that a limit leaves out, if it leaves out any.
+spec fn last_to_go(knots: [Knot], marks: [Bool], limit: Int) -> Int {
+  decreases marks.count(is_in => is_in)
+
+  lowest = lowest_free(knots, marks, knots.size)
+  if lowest < 0 { return lowest }
+  after = marks.with_item_at(lowest, false)
+  if marked_size(knots, after, knots.size) <= limit {
+    lowest
+  } else {
+    last_to_go(knots, after, limit)
+  }
+}
+
+proof fn last_to_go_had_no_room(knots: [Knot], marks: [Bool], limit: Int) {
+  spec kept = trimmed(knots, marks, limit)
+  spec last = last_to_go(knots, marks, limit)
+
+  require links_lead_back(knots), marks.size == knots.size, is_closed(knots, [], marks)
+  require 0 <= limit < marked_size(knots, marks, knots.size)
+  decreases marks.count(is_in => is_in)
+
+  claim is_marked(marks, last) and not is_marked(kept, last) and is_supported(knots[last], kept)
+  claim marked_size(knots, kept, knots.size) + knots[last].nodes.size > limit
+
+  some_knot_is_free(knots, marks, 0)
+  lowest = lowest_free(knots, marks, knots.size)
+  after = marks.with_item_at(lowest, false)
+  knot_is_unmarked(knots, marks, lowest, knots.size)
+  if marked_size(knots, after, knots.size) > limit { last_to_go_had_no_room(knots, after, limit) }
+}
+
+spec fn is_top(marks: [Bool], top: Int) -> Bool {
+  is_marked(marks, top) and every at in 0..top { not marks[at] }
+}
+
+proof fn size_starts_at_top(knots: [Knot], marks: [Bool], top: Int, count: Int) {
+  require is_top(marks, top), 0 <= count <= knots.size
+  decreases count
+  claim if count <= top {
+    marked_size(knots, marks, count) == 0
+  } else {
+    marked_size(knots, marks, count) >= knots[top].nodes.size
+  }
+
+  claim count != top + 1 or marked_size(knots, marks, count) == knots[top].nodes.size
+
+  if count > 0 { size_starts_at_top(knots, marks, top, count - 1) }
+}
+
+proof fn top_knot_goes_last(knots: [Knot], marks: [Bool], limit: Int, top: Int) {
+  require are_sets(knots), links_lead_back(knots), marks.size == knots.size
+  require is_top(marks, top), knots[top].links.size == 0
+  decreases marks.count(is_in => is_in)
+  claim trimmed(knots, marks, limit).has(true) == (knots[top].nodes.size <= limit)
+
+  some_knot_is_free(knots, marks, 0)
+  some_knot_is_free(knots, marks, top + 1)
+  size_starts_at_top(knots, marks, top, top + 1)
+  size_starts_at_top(knots, marks, top, knots.size)
+  lowest = lowest_free(knots, marks, knots.size)
+  if lowest > top {
+    top_knot_goes_last(knots, marks.with_item_at(lowest, false), limit, top)
+  }
 }

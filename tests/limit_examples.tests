@@ -80,7 +80,7 @@ test "a knot goes ahead of the lower one that it hangs on, so that the rest stan
 }
 
 // Node 3 hangs on 2, which hangs on 1, which hangs on 0. Node 4 hangs on nothing.
-test "a chain of knots is cut from its loose end" {
+test "a chain of knots is trimmed from its loose end" {
   edges = edges_of([(0, 0, 20), (0, 1, 15), (1, 2, 8), (2, 2, 2), (2, 3, 1), (3, 3, 4), (4, 4, 1)])
   expect densest.knots(5, edges).map(knot => knot.nodes) == [[0], [3], [2], [4], [1]]
   expect extracted(5, edges, [3, 4], 4) == "[0, 1, 2, 3] | 50 | 25/2 | [4]"

@@ -63,7 +63,7 @@ pub fn extract(node_count: Size, edges: [Edge], chosen: [Int], limit: Int? = non
     if chosen.any(node => knot.nodes.has(node)) { set |= with_linked(all, knot) }
   }
 
-  if limit is some(most) { set = cut_down(node_count, all, set, most) }
+  if limit is some(most) { set = trim(node_count, all, set, most) }
   if set == 0 { return none }
 
   (nodes, weight) = (members(node_count, set), weight_inside(edges, set))
@@ -71,7 +71,7 @@ pub fn extract(node_count: Size, edges: [Edge], chosen: [Int], limit: Int? = non
   Extract { nodes, weight, density: lowest_terms(weight, nodes.size), left_out }
 }
 
-fn cut_down(node_count: Size, all: [Knot], whole: Int, limit: Int) -> Int {
+fn trim(node_count: Size, all: [Knot], whole: Int, limit: Int) -> Int {
   var set = whole
   while members(node_count, set).size > limit {
     remaining = all.filter(knot => set_of(knot) & set != 0)
