@@ -34,43 +34,99 @@ pub fn gather(
 
   claim never panics
 
-  knot_of = owners(node_count, knots.map(knot => knot.nodes))
-  starts = chosen.map(node => knot_of[node])
-  var is_kept = follow_links(knots, starts)
-  spec is_reached = is_kept
-  proof reached_are_needed(knots, knot_of, chosen, starts, is_reached)
-  if limit is some(most) {
-    proof marked_size_counts_nodes(knots, knot_of, is_reached, knots.size)
-    trim(knots, most, edit is_kept)
-    proof top_knot_decides(knots, is_reached, most, is_kept)
-    if not is_kept.has(true) { fail :limit_too_low(most) }
-  }
+  var selection = Selection.needed_for(node_count, knots, chosen)
+  spec needed = selection.is_kept
+  if limit is some(most) { selection.fit_to(knots, most) }
 
-  var nodes = List<Int>(), weight = 0
-  for node, knot in knot_of {
-    invariant is_listing(nodes, node, each => is_marked(is_kept, item(knot_of, each)))
-
-    if is_kept[knot] { nodes.push(node) }
-  }
-
-  proof trimmed_nodes_are_right(knots, knot_of, chosen, limit, is_reached, is_kept, nodes)
-
-  for done, edge in edges {
-    invariant weight == weight_inside(edges[..done], nodes)
-    invariant 0 <= weight <= edges[..done].sum(each => each.weight)
-
-    if is_kept[knot_of[edge.a]] and is_kept[knot_of[edge.b]] { weight += edge.weight }
-  }
-
-  left_out = sorted_set(chosen.filter(node => not is_kept[knot_of[node]]))
+  nodes = selection.nodes()
+  proof kept_nodes_are_right(knots, selection, chosen, limit, needed, nodes)
+  weight = selection.weight(edges)
+  prove weight == weight_inside(edges, nodes)
+  left_out = selection.missing(chosen)
   Extract { nodes, weight, density: Fraction(weight, nodes.size), left_out }
 }
 
-fn sorted_set(take nodes: List<Int>) -> List<Int> {
-  claim is_ascending(result)
-  claim every node: Int { result.has(node) == (old nodes).has(node) }
+// Some whole knots, and so some of the graph's nodes.
+type Selection {
+  // For each node, the position of its knot.
+  knot_of: List<Int>,
+  // For each knot, whether it's selected.
+  is_kept: List<Bool>,
+}
+
+// Selects the chosen nodes' knots, and all that their links lead to.
+fn Selection.needed_for(node_count: Size, knots: [Knot], chosen: [Int]) -> Selection {
+  proved require is_partition(node_count, knots.map(knot => knot.nodes))
+  proved require are_sets(knots), links_lead_back(knots)
+  proved require every node in chosen { 0 <= node < node_count }
+  claim result.knot_of.size == node_count and result.is_of(knots)
+  claim marks_needed(knots, result.knot_of, chosen, result.is_kept)
   claim never panics
 
+  knot_of = owners(node_count, knots.map(knot => knot.nodes))
+  starts = chosen.map(node => knot_of[node])
+  is_kept = follow_links(knots, starts)
+  proof reached_are_needed(knots, knot_of, chosen, starts, is_kept)
+  Selection { knot_of, is_kept }
+}
+
+// Trims the selection to a limit, and fails if that leaves nothing.
+fn Selection.fit_to(edit self, knots: [Knot], limit: Limit) fails Problem {
+  proved require @is_of(knots), is_closed(knots, [], @is_kept), @is_kept.has(true)
+  proved require are_sets(knots), links_lead_back(knots), roots_rank_first(knots)
+  claim @is_kept == trimmed(knots, old @is_kept, limit) and @knot_of == old @knot_of
+  claim succeeds == @is_kept.has(true)
+  claim succeeds
+    == any count in 1..=knots.size { 0 < marked_size(knots, old @is_kept, count) <= limit }
+  claim if fails problem { problem is :limit_too_low(given) and given == limit }
+  claim never panics
+
+  proof marked_size_counts_nodes(knots, @knot_of, @is_kept, knots.size)
+  trim(knots, limit, edit @is_kept)
+  proof top_knot_decides(knots, old @is_kept, limit, @is_kept)
+  if not @is_kept.has(true) { fail :limit_too_low(limit) }
+}
+
+fn Selection.nodes(self) -> List<Int> {
+  proved require @is_in_range()
+  claim is_listing(result, @knot_of.size, node => @has(node))
+  claim never panics
+
+  var nodes = List<Int>()
+  for node, knot in @knot_of {
+    invariant is_listing(nodes, node, each => @has(each))
+
+    if @is_kept[knot] { nodes.push(node) }
+  }
+
+  nodes
+}
+
+// Returns the weight of the edges among the selected nodes.
+fn Selection.weight(self, edges: [Edge]) -> Int {
+  proved require @is_in_range(), is_valid(@knot_of.size, edges, [])
+  claim result >= 0 and result == edges.sum(edge => @weight_of(edge))
+  claim never panics
+
+  var weight = 0
+  for done, edge in edges {
+    invariant weight == edges[..done].sum(each => @weight_of(each))
+    invariant 0 <= weight <= edges[..done].sum(each => each.weight)
+
+    if @is_kept[@knot_of[edge.a]] and @is_kept[@knot_of[edge.b]] { weight += edge.weight }
+  }
+
+  weight
+}
+
+// Returns the chosen nodes that aren't selected, in ascending order and each once.
+fn Selection.missing(self, chosen: [Int]) -> List<Int> {
+  proved require @is_in_range(), every node in chosen { 0 <= node < @knot_of.size }
+  claim is_ascending(result)
+  claim every node: Int { result.has(node) == (chosen.has(node) and not @has(node)) }
+  claim never panics
+
+  var nodes = chosen.filter(node => not @is_kept[@knot_of[node]])
   nodes.sort()
   nodes.dedup()
   nodes

@@ -19,7 +19,7 @@ spec fn are_starts(knot_of: [Int], chosen: [Int], starts: [Int]) -> Bool {
     and every at, node in chosen { 0 <= node < knot_of.size and starts[at] == knot_of[node] }
 }
 
-proof fn kept_nodes_are_right(
+proof fn reached_nodes_are_right(
   knots: [Knot],
   knot_of: [Int],
   chosen: [Int],

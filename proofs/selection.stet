@@ -13,6 +13,20 @@ spec fn links_lead_back(knots: [Knot]) -> Bool {
   }
 }
 
+spec fn Selection.is_of(self, knots: [Knot]) -> Bool {
+  @is_kept.size == knots.size and are_owners(@knot_of, knots.map(knot => knot.nodes))
+}
+
+spec fn Selection.is_in_range(self) -> Bool {
+  every at in @knot_of { 0 <= at < @is_kept.size }
+}
+
+spec fn Selection.has(self, node: Int) -> Bool { is_marked(@is_kept, item(@knot_of, node)) }
+
+spec fn Selection.weight_of(self, edge: Edge) -> Int {
+  if @has(edge.a) and @has(edge.b) { edge.weight } else { 0 }
+}
+
 spec fn is_supported(knot: Knot, marks: [Bool]) -> Bool {
   every link in knot.links { is_marked(marks, link.knot) }
 }
@@ -43,7 +57,7 @@ proof fn reached_are_needed(
 
   nodes = range_list(0, knot_of.size).filter(node => is_marked(is_reached, item(knot_of, node)))
   filter_is_listing(knot_of.size, node => is_marked(is_reached, item(knot_of, node)))
-  kept_nodes_are_right(knots, knot_of, chosen, starts, is_reached, nodes)
+  reached_nodes_are_right(knots, knot_of, chosen, starts, is_reached, nodes)
   sizes_agree(knots, knot_of, chosen, is_reached, knots.size)
 }
 
@@ -73,15 +87,17 @@ proof fn marked_size_counts_nodes(knots: [Knot], knot_of: [Int], marks: [Bool], 
   }
 }
 
-proof fn trimmed_nodes_are_right(
+proof fn kept_nodes_are_right(
   knots: [Knot],
-  knot_of: [Int],
+  selection: Selection,
   chosen: [Int],
   limit: Limit?,
   is_reached: [Bool],
-  is_kept: [Bool],
   nodes: [Int],
 ) {
+  spec knot_of = selection.knot_of
+  spec is_kept = selection.is_kept
+
   require are_owners(knot_of, knots.map(knot => knot.nodes)),
     are_sets(knots),
     links_lead_back(knots)
@@ -92,7 +108,8 @@ proof fn trimmed_nodes_are_right(
     is_kept == is_reached
   }
 
-  require is_listing(nodes, knot_of.size, node => is_marked(is_kept, item(knot_of, node)))
+  require is_listing(nodes, knot_of.size, node => selection.has(node))
+
   claim has_right_nodes(knots, chosen, limit, nodes)
   claim nodes.size > 0 and fits(nodes.size, limit) and uses_its_room(knots, chosen, limit, nodes)
 
