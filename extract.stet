@@ -45,19 +45,6 @@ pub spec fn is_needed(knots: [Knot], chosen: [Int], node: Int) -> Bool {
   every rival: List<Int> { not backs_up(knots, chosen, rival) or rival.has(node) }
 }
 
-// How many of the nodes in the first `count` knots are needed.
-pub spec fn needed_size(knots: [Knot], chosen: [Int], count: Int) -> Int {
-  decreases max(count, 0)
-
-  if not 0 < count <= knots.size { return 0 }
-  needed_size(knots, chosen, count - 1)
-    + knots[count - 1].nodes.count(node => is_needed(knots, chosen, node))
-}
-
-pub spec fn fits(size: Int, limit: Limit?) -> Bool {
-  if limit is some(most) { size <= most } else { true }
-}
-
 // A set of knots is a list of marks, one for each position in the ranking.
 pub spec fn is_marked(marks: [Bool], at: Int) -> Bool { 0 <= at < marks.size and marks[at] }
 
@@ -69,6 +56,20 @@ pub spec fn marked_size(knots: [Knot], marks: [Bool], count: Int) -> Int {
   if not 0 < count <= knots.size { return 0 }
   marked_size(knots, marks, count - 1)
     + if is_marked(marks, count - 1) { knots[count - 1].nodes.size } else { 0 }
+}
+
+// The knots of the extract with no limit.
+pub spec fn needed_knots(knots: [Knot], chosen: [Int]) -> [Bool] {
+  knots.map(knot => every node in knot.nodes { is_needed(knots, chosen, node) })
+}
+
+// How many nodes that extract has.
+pub spec fn needed_size(knots: [Knot], chosen: [Int]) -> Int {
+  marked_size(knots, needed_knots(knots, chosen), knots.size)
+}
+
+pub spec fn fits(size: Int, limit: Limit?) -> Bool {
+  if limit is some(most) { size <= most } else { true }
 }
 
 // Whether the knot at `holder` is marked, and links to the one at `at`.
@@ -102,10 +103,6 @@ pub spec fn trimmed(knots: [Knot], marks: [Bool], limit: Int) -> [Bool] {
   trimmed(knots, marks.with_item_at(lowest, false), limit)
 }
 
-pub spec fn needed_knots(knots: [Knot], chosen: [Int]) -> [Bool] {
-  knots.map(knot => every node in knot.nodes { is_needed(knots, chosen, node) })
-}
-
 // Whether these nodes have just the knots that the rule leaves.
 pub spec fn is_trimmed(knots: [Knot], chosen: [Int], limit: Int, nodes: [Int]) -> Bool {
   opaque
@@ -113,16 +110,25 @@ pub spec fn is_trimmed(knots: [Knot], chosen: [Int], limit: Int, nodes: [Int]) -
   every at, knot in knots { has_all(nodes, knot) == is_marked(kept, at) }
 }
 
-// Whether there's room for the highest-ranked of the knots that are needed.
+// Whether this is the position of the highest-ranked marked knot.
+pub spec fn is_top(marks: [Bool], top: Int) -> Bool {
+  is_marked(marks, top) and every at in 0..top { not marks[at] }
+}
+
+pub spec fn top_knot_fits(knots: [Knot], marks: [Bool], limit: Int) -> Bool {
+  any top, knot in knots { is_top(marks, top) and knot.nodes.size <= limit }
+}
+
+// A limit is refused unless it has room for the highest-ranked of the knots that are needed.
 pub spec fn leaves_something(knots: [Knot], chosen: [Int], limit: Limit?) -> Bool {
   most = limit else return true
-  any count in 1..=knots.size { 0 < needed_size(knots, chosen, count) <= most }
+  top_knot_fits(knots, needed_knots(knots, chosen), most)
 }
 
 // Whether an extract that's been trimmed lacks a knot that could stand in it, but has no room.
 pub spec fn uses_its_room(knots: [Knot], chosen: [Int], limit: Limit?, nodes: [Int]) -> Bool {
   opaque
-  fits(needed_size(knots, chosen, knots.size), limit) or any knot in knots {
+  fits(needed_size(knots, chosen), limit) or any knot in knots {
     (every node in knot.nodes { is_needed(knots, chosen, node) and not nodes.has(node) })
       and has_linked(knots, knot, nodes)
       and not fits(nodes.size + knot.nodes.size, limit)
@@ -136,7 +142,7 @@ pub spec fn lists_left_out(chosen: [Int], nodes: [Int], left_out: [Int]) -> Bool
 }
 
 pub spec fn has_right_nodes(knots: [Knot], chosen: [Int], limit: Limit?, nodes: [Int]) -> Bool {
-  full_size = needed_size(knots, chosen, knots.size)
+  full_size = needed_size(knots, chosen)
   (every knot in knots { backs_up_knot(knots, knot, nodes) })
     and (every node in nodes { is_needed(knots, chosen, node) })
     and (every node in nodes {

@@ -4,8 +4,8 @@ part proofs/reaching, proofs/selection, proofs/trimming
 
 import ./extract {
   Extract, backs_up, fits, has_all, has_linked, has_right_nodes, holds, is_extract, is_free,
-  is_marked, is_needed, leaves_something, lists_left_out, lowest_free, marked_size, needed_knots,
-  needed_size, trimmed, uses_its_room,
+  is_marked, is_needed, is_top, leaves_something, lists_left_out, lowest_free, marked_size,
+  needed_knots, needed_size, top_knot_fits, trimmed, uses_its_room,
 }
 import ./fraction { Fraction, one_lowest_form }
 import ./input { Edge, Limit, Problem, is_valid }
@@ -72,12 +72,11 @@ fn Selection.needed_for(node_count: Size, knots: [Knot], chosen: [Int]) -> Selec
 
 // Trims the selection to a limit, and fails if that leaves nothing.
 fn Selection.fit_to(edit self, knots: [Knot], limit: Limit) fails Problem {
-  proved require @is_of(knots), is_closed(knots, [], @is_kept), @is_kept.has(true)
+  proved require @is_of(knots), is_closed(knots, @is_kept), @is_kept.has(true)
   proved require are_sets(knots), links_lead_back(knots), roots_rank_first(knots)
   claim @is_kept == trimmed(knots, old @is_kept, limit) and @knot_of == old @knot_of
   claim succeeds == @is_kept.has(true)
-  claim succeeds
-    == any count in 1..=knots.size { 0 < marked_size(knots, old @is_kept, count) <= limit }
+  claim succeeds == top_knot_fits(knots, old @is_kept, limit)
   claim if fails problem { problem is :limit_too_low(given) and given == limit }
   claim never panics
 
@@ -136,7 +135,7 @@ fn Selection.missing(self, chosen: [Int]) -> List<Int> {
 fn follow_links(knots: [Knot], starts: [Int]) -> List<Bool> {
   proved require every knot in knots { are_orderly(knots.size, knot.links) }
   proved require every at in starts { 0 <= at < knots.size }
-  claim result.size == knots.size and is_closed(knots, starts, result)
+  claim result.size == knots.size and covers(knots, starts, result)
   claim every at, is_in in result { not is_in or is_reachable(knots, starts, at) }
   claim never panics
 

@@ -2,16 +2,24 @@
 
 part of gathering
 
-// Whether the starts are marked, and no link leaves the marked knots.
-spec fn is_closed(knots: [Knot], starts: [Int], marks: [Bool]) -> Bool {
-  (every at in starts { is_marked(marks, at) }) and every at, knot in knots {
-    not is_marked(marks, at) or every link in knot.links { is_marked(marks, link.knot) }
-  }
+// Whether all the knots that this one links to are marked.
+spec fn is_supported(knot: Knot, marks: [Bool]) -> Bool {
+  every link in knot.links { is_marked(marks, link.knot) }
+}
+
+// Whether no link leaves the marked knots.
+spec fn is_closed(knots: [Knot], marks: [Bool]) -> Bool {
+  every at, knot in knots { not is_marked(marks, at) or is_supported(knot, marks) }
+}
+
+// Whether the starts are marked, and so are all the knots that links lead to from them.
+spec fn covers(knots: [Knot], starts: [Int], marks: [Bool]) -> Bool {
+  (every at in starts { is_marked(marks, at) }) and is_closed(knots, marks)
 }
 
 spec fn is_reachable(knots: [Knot], starts: [Int], at: Int) -> Bool {
   opaque
-  every marks: List<Bool> { not is_closed(knots, starts, marks) or is_marked(marks, at) }
+  every marks: List<Bool> { not covers(knots, starts, marks) or is_marked(marks, at) }
 }
 
 spec fn are_starts(knot_of: [Int], chosen: [Int], starts: [Int]) -> Bool {
@@ -29,7 +37,7 @@ proof fn reached_nodes_are_right(
 ) {
   require are_owners(knot_of, knots.map(knot => knot.nodes)), are_starts(knot_of, chosen, starts)
   require every knot in knots { knot.nodes.size > 0 }
-  require knots.size <= 1 << 48, is_kept.size == knots.size, is_closed(knots, starts, is_kept)
+  require knots.size <= 1 << 48, is_kept.size == knots.size, covers(knots, starts, is_kept)
   require every at, is_in in is_kept { not is_in or is_reachable(knots, starts, at) }
   require is_listing(nodes, knot_of.size, node => is_marked(is_kept, item(knot_of, node)))
   claim backs_up(knots, chosen, nodes)
@@ -60,5 +68,5 @@ proof fn rival_has_reachable(
   claim has_all(rival, knots[at])
 
   // No link leaves the knots that the rival has.
-  prove is_closed(knots, starts, knots.map(knot => has_all(rival, knot)))
+  prove covers(knots, starts, knots.map(knot => has_all(rival, knot)))
 }

@@ -27,19 +27,13 @@ spec fn Selection.weight_of(self, edge: Edge) -> Int {
   if @has(edge.a) and @has(edge.b) { edge.weight } else { 0 }
 }
 
-spec fn is_supported(knot: Knot, marks: [Bool]) -> Bool {
-  every link in knot.links { is_marked(marks, link.knot) }
-}
-
 // Whether the marked knots are those of the extract with no limit.
 spec fn marks_needed(knots: [Knot], knot_of: [Int], chosen: [Int], marks: [Bool]) -> Bool {
   marks.size == knots.size
     and (every node in chosen { 0 <= node < knot_of.size and is_marked(marks, knot_of[node]) })
-    and (every at, knot in knots { not marks[at] or is_supported(knot, marks) })
+    and is_closed(knots, marks)
     and (every node, at in knot_of { is_needed(knots, chosen, node) == is_marked(marks, at) })
-    and every count in 0..=knots.size {
-      needed_size(knots, chosen, count) == marked_size(knots, marks, count)
-    }
+    and marks == needed_knots(knots, chosen)
 }
 
 proof fn reached_are_needed(
@@ -51,25 +45,13 @@ proof fn reached_are_needed(
 ) {
   require are_owners(knot_of, knots.map(knot => knot.nodes)), are_starts(knot_of, chosen, starts)
   require are_sets(knots), knots.size <= 1 << 48, knot_of.size <= 1 << 48
-  require is_reached.size == knots.size, is_closed(knots, starts, is_reached)
+  require is_reached.size == knots.size, covers(knots, starts, is_reached)
   require every at, is_in in is_reached { not is_in or is_reachable(knots, starts, at) }
   claim marks_needed(knots, knot_of, chosen, is_reached)
 
   nodes = range_list(0, knot_of.size).filter(node => is_marked(is_reached, item(knot_of, node)))
   filter_is_listing(knot_of.size, node => is_marked(is_reached, item(knot_of, node)))
   reached_nodes_are_right(knots, knot_of, chosen, starts, is_reached, nodes)
-  sizes_agree(knots, knot_of, chosen, is_reached, knots.size)
-}
-
-proof fn sizes_agree(knots: [Knot], knot_of: [Int], chosen: [Int], marks: [Bool], end: Int) {
-  require are_owners(knot_of, knots.map(knot => knot.nodes)), 0 <= end <= knots.size
-  require every node, at in knot_of { is_needed(knots, chosen, node) == is_marked(marks, at) }
-  decreases end
-  claim every count in 0..=end {
-    needed_size(knots, chosen, count) == marked_size(knots, marks, count)
-  }
-
-  if end > 0 { sizes_agree(knots, knot_of, chosen, marks, end - 1) }
 }
 
 proof fn marked_size_counts_nodes(knots: [Knot], knot_of: [Int], marks: [Bool], count: Int) {
@@ -118,7 +100,6 @@ proof fn kept_nodes_are_right(
     trimming_only_removes(knots, is_reached, most)
     trimming_keeps_support(knots, is_reached, most)
     trimming_fits(knots, is_reached, most)
-    prove needed_knots(knots, chosen) == is_reached
     if marked_size(knots, is_reached, knots.size) > most {
       last_to_go_had_no_room(knots, is_reached, most)
     }
@@ -146,10 +127,9 @@ proof fn nodes_follow_marks(knots: [Knot], knot_of: [Int], marks: [Bool], nodes:
 // The top knot links to nothing, so it's the last to go.
 proof fn top_knot_decides(knots: [Knot], is_reached: [Bool], limit: Int, is_kept: [Bool]) {
   require is_kept == trimmed(knots, is_reached, limit), is_reached.size == knots.size, limit >= 0
-  require is_closed(knots, [], is_reached), is_reached.has(true)
+  require is_closed(knots, is_reached), is_reached.has(true)
   require are_sets(knots), links_lead_back(knots), roots_rank_first(knots)
-  claim is_kept.has(true)
-    == any count in 1..=knots.size { 0 < marked_size(knots, is_reached, count) <= limit }
+  claim is_kept.has(true) == top_knot_fits(knots, is_reached, limit)
 
   top = is_reached.find(true) else 0
   root_is_reached(knots, is_reached, top)
@@ -157,7 +137,6 @@ proof fn top_knot_decides(knots: [Knot], is_reached: [Bool], limit: Int, is_kept
   // Its root is reached too and ranks no lower, so it's its own root.
   prove root_of(knots, top) == top
   top_knot_goes_last(knots, is_reached, limit, top)
-  size_starts_at_top(knots, is_reached, top, top + 1)
 }
 
 // Where following each knot's first link ends.
@@ -174,7 +153,7 @@ spec fn root_of(knots: [Knot], at: Int) -> Int {
 proof fn root_is_reached(knots: [Knot], is_reached: [Bool], at: Int) {
   spec root = root_of(knots, at)
 
-  require links_lead_back(knots), is_closed(knots, [], is_reached)
+  require links_lead_back(knots), is_closed(knots, is_reached)
   require 0 <= at < knots.size, is_marked(is_reached, at)
   decreases max(knots[at].layer, 0)
 

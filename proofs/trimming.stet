@@ -86,9 +86,9 @@ proof fn trimming_only_removes(knots: [Knot], marks: [Bool], limit: Int) {
 }
 
 proof fn trimming_keeps_support(knots: [Knot], marks: [Bool], limit: Int) {
-  require is_closed(knots, [], marks)
+  require is_closed(knots, marks)
   decreases marks.count(is_in => is_in)
-  claim is_closed(knots, [], trimmed(knots, marks, limit))
+  claim is_closed(knots, trimmed(knots, marks, limit))
 
   lowest = lowest_free(knots, marks, knots.size)
   if lowest >= 0 {
@@ -138,7 +138,7 @@ proof fn last_to_go_had_no_room(knots: [Knot], marks: [Bool], limit: Int) {
   spec kept = trimmed(knots, marks, limit)
   spec last = last_to_go(knots, marks, limit)
 
-  require links_lead_back(knots), marks.size == knots.size, is_closed(knots, [], marks)
+  require links_lead_back(knots), marks.size == knots.size, is_closed(knots, marks)
   require 0 <= limit < marked_size(knots, marks, knots.size)
   decreases marks.count(is_in => is_in)
 
@@ -150,10 +150,6 @@ proof fn last_to_go_had_no_room(knots: [Knot], marks: [Bool], limit: Int) {
   after = marks.with_item_at(lowest, false)
   knot_is_unmarked(knots, marks, lowest, knots.size)
   if marked_size(knots, after, knots.size) > limit { last_to_go_had_no_room(knots, after, limit) }
-}
-
-spec fn is_top(marks: [Bool], top: Int) -> Bool {
-  is_marked(marks, top) and every at in 0..top { not marks[at] }
 }
 
 proof fn size_starts_at_top(knots: [Knot], marks: [Bool], top: Int, count: Int) {
