@@ -13,7 +13,8 @@ part proofs/building, proofs/labels, proofs/network, proofs/progress
 
 import ./fraction { Fraction }
 import ./input { Edge, is_graph }
-import ./sums { NodeSet, edge_at, item }
+import ./node_set { NodeSet }
+import ./sums { edge_at, item }
 import ./trial { Trial, excess_is_bounded, largest_amount, share_moves, whole_is_bounded }
 
 pub data Cut {

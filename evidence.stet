@@ -7,13 +7,13 @@
 
 part proofs/bounds, proofs/conditions, proofs/optimality
 
-import ./fraction { Fraction }
+import ./fraction { Fraction, is_density }
 import ./input { Edge, is_graph, is_valid }
 import ./layer {
-  Layer, added_weight, beats, densities_fall, is_added, is_allowed, is_ascending, is_densest,
-  is_measured, is_taken,
+  Layer, added_weight, beats, densities_fall, is_added, is_allowed, is_densest, is_measured,
+  is_taken,
 }
-import ./sums { filter_ascends, overlap_is_mutual }
+import ./lists { filter_ascends, is_ascending, one_ascending_order, overlap_is_mutual }
 
 // The first tiers are the answer's layers, and their levels are the densities. Any others are
 // pieces that the search didn't need to divide, and their levels are only upper bounds.
@@ -117,7 +117,7 @@ fn Evidence.check_layers(self, edges: [Edge], layers: [Layer]) -> Bool {
   members = @tier_members()
   weights = @tier_weights(edges)
   for tier, layer in layers {
-    proof if @is_tier(edges, tier, layer) { one_listing(self, tier, layer.nodes, members[tier]) }
+    proof if @is_tier(edges, tier, layer) { one_ascending_order(layer.nodes, members[tier]) }
     if layer.nodes.is_empty() or layer.nodes != members[tier] { return false }
     if layer.weight != weights[tier] or layer.density != @levels[tier] { return false }
     Fraction { numerator, denominator } = layer.density

@@ -1,9 +1,9 @@
 // What a caller gets back from `extract`.
 
-import ./fraction { Fraction }
+import ./fraction { Fraction, is_density }
 import ./input { Edge, Limit }
-import ./knot { Knot, is_density, weight_inside }
-import ./layer { is_ascending }
+import ./knot { Knot, weight_inside }
+import ./lists { is_ascending }
 
 pub data Extract {
   // In ascending order, and never empty.

@@ -34,6 +34,11 @@ pub fn Fraction.is_below(self, other: Fraction) -> Bool {
 // An approximation, for display. Different fractions can have the same one.
 pub fn Fraction.to_float(self) -> F64 { F64(@numerator) / F64(@denominator) }
 
+// Whether this is exactly the weight divided by the number of nodes.
+pub spec fn is_density(density: Fraction, weight: Int, nodes: [Int]) -> Bool {
+  density.numerator * nodes.size == weight * density.denominator
+}
+
 proof fn is_lowest(numerator: Int, denominator: Int, divisor: Int, top: Int, bottom: Int) {
   require 0 <= top <= numerator <= Int.max_value(), 0 < bottom <= denominator <= Int.max_value()
   require divisor == numerator.gcd(denominator)

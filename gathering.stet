@@ -10,9 +10,11 @@ import ./extract {
 import ./fraction { Fraction, one_lowest_form }
 import ./input { Edge, Limit, Problem, is_valid }
 import ./knot { Knot, Link, are_orderly, roots_rank_first, weight_inside }
-import ./layer { is_ascending }
+import ./lists {
+  filter_is_listing, is_ascending, is_listing, listing_is_counted, one_ascending_order,
+}
 import ./partition { are_owners, is_partition, owners }
-import ./sums { filter_is_listing, is_listing, item, listing_is_counted, one_ascending_order }
+import ./sums { item }
 
 pub fn gather(
   node_count: Size,

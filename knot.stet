@@ -1,8 +1,9 @@
 // What a caller gets back from `knots`.
 
-import ./fraction { Fraction }
+import ./fraction { Fraction, is_density }
 import ./input { Edge }
-import ./layer { Layer, is_ascending }
+import ./layer { Layer }
+import ./lists { is_ascending }
 
 // A part of a layer that edges of positive weight hold together.
 pub data Knot {
@@ -60,12 +61,9 @@ pub spec fn is_knot(edges: [Edge], layers: [Layer], layer: Int, nodes: [Int]) ->
     and splits_off(edges, layers[layer].nodes, nodes)
 }
 
+// The weight of the edges that have both ends among these nodes.
 pub spec fn weight_inside(edges: [Edge], nodes: [Int]) -> Int {
   edges.sum(edge => if nodes.has(edge.a) and nodes.has(edge.b) { edge.weight } else { 0 })
-}
-
-pub spec fn is_density(density: Fraction, weight: Int, nodes: [Int]) -> Bool {
-  density.numerator * nodes.size == weight * density.denominator
 }
 
 pub spec fn is_weighed(edges: [Edge], knot: Knot) -> Bool {

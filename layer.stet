@@ -1,7 +1,8 @@
 // What a caller gets back.
 
-import ./fraction { Fraction }
+import ./fraction { Fraction, is_density }
 import ./input { Edge }
+import ./lists { is_ascending }
 
 pub data Layer {
   // In ascending order, and never empty.
@@ -17,12 +18,6 @@ pub data Layer {
 
 pub spec fn is_taken(earlier: [Layer], node: Int) -> Bool {
   any layer in earlier { layer.nodes.has(node) }
-}
-
-pub spec fn is_ascending(nodes: [Int]) -> Bool {
-  every j in 0..nodes.size {
-    every i in 0..j { nodes[i] < nodes[j] }
-  }
 }
 
 // Whether an edge is inside this set, or joins it to an earlier layer.
@@ -45,7 +40,7 @@ pub spec fn is_allowed(node_count: Int, forced: [Int], earlier: [Layer], nodes: 
 
 pub spec fn is_measured(edges: [Edge], earlier: [Layer], layer: Layer) -> Bool {
   layer.weight == added_weight(edges, earlier, layer.nodes)
-    and layer.density.numerator * layer.nodes.size == layer.weight * layer.density.denominator
+    and is_density(layer.density, layer.weight, layer.nodes)
 }
 
 // Whether the rival set is less dense than the layer, or else ties with it and is part of it.

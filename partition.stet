@@ -3,7 +3,7 @@
 part proofs/forests
 
 import ./input { Edge, is_graph }
-import ./layer { is_ascending }
+import ./lists { is_ascending }
 
 pub spec fn is_partition(node_count: Int, sets: [List<Int>]) -> Bool {
   (every nodes in sets {

@@ -2,20 +2,20 @@
 
 part proofs/densities, proofs/groups, proofs/links, proofs/roots
 
-import ./fraction { Fraction, order_is_transitive, one_lowest_form }
+import ./fraction { Fraction, is_density, one_lowest_form, order_is_transitive }
 import ./input { Edge, is_graph, is_valid }
 import ./knot {
-  Knot, Link, are_orderly, comes_before, is_density, is_knot, is_linked, is_ranked, is_weighed,
+  Knot, Link, are_orderly, comes_before, is_knot, is_linked, is_ranked, is_weighed,
   roots_rank_first, splits_off, weight_between, weight_inside,
 }
 import ./layer {
-  Layer, added_weight, beats, densities_fall, is_added, is_allowed, is_ascending, is_densest,
-  is_taken,
+  Layer, added_weight, beats, densities_fall, is_added, is_allowed, is_densest, is_taken,
 }
+import ./lists { filter_ascends, is_ascending, overlap_is_mutual }
 import ./partition {
   are_owners, components, is_component, is_cut_off, is_partition, owners, sets_are_disjoint,
 }
-import ./sums { filter_ascends, item, overlap_is_mutual }
+import ./sums { item }
 
 pub fn ranked_knots(node_count: Size, edges: [Edge], layers: [Layer]) -> List<Knot> {
   proved require is_valid(node_count, edges, [])

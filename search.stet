@@ -8,13 +8,12 @@ part proofs/levels, proofs/loads, proofs/pieces, proofs/stack, proofs/tiers
 
 import ./cut { minimum_cut }
 import ./evidence { Evidence }
-import ./fraction { Fraction }
+import ./fraction { Fraction, is_density }
 import ./input { Edge, is_graph, is_valid }
-import ./layer { Layer, is_ascending }
-import ./sums {
-  NodeSet, edge_at, filter_is_listing, filter_narrows, is_listing, item, one_term, sum_by_position,
-  sums_add,
-}
+import ./layer { Layer }
+import ./lists { filter_is_listing, filter_narrows, is_ascending, is_listing }
+import ./node_set { NodeSet }
+import ./sums { edge_at, item, one_term, sum_by_position, sums_add }
 import ./trial { Trial, cut_is_best, no_gain_leaves_no_excess }
 
 pub type Goal = first_layer | all_layers
@@ -183,7 +182,7 @@ fn Piece.with_forced(self, is_forced: [Bool]) -> Piece {
   proof boundary_divides(self, is_forced)
   prove @boundary(is_forced).flags == is_forced
   (fixed, free) = @split(is_forced)
-  prove weight_inside(@span.edges, @span.before) == 0
+  prove @span.before.weight(@span.edges) == 0
   proof { unfold fixed.is_sound() }
   prove fixed.nodes == range_list(0, is_forced.size).filter(node => forced.has(node))
   Piece { ..free, forced: fixed.nodes, forced_weight: fixed.weight() }
@@ -202,9 +201,9 @@ fn Piece.add_edge(edit self, id: Int, edge: Edge) {
 }
 
 fn Piece.weight(self) -> Int {
-  spec taken = weight_inside(@span.edges, @span.before)
+  spec taken = @span.before.weight(@span.edges)
   proved require @is_sound(), @forced_weight == 0 or @forced_weight == taken
-  claim result >= 0 and result == @forced_weight + weight_inside(@span.edges, @span.through) - taken
+  claim result >= 0 and result == @forced_weight + @span.through.weight(@span.edges) - taken
   claim never panics
 
   proof piece_is_light(self)

@@ -2,7 +2,8 @@
 
 import ./fraction { Fraction }
 import ./input { Edge, is_graph }
-import ./sums { NodeSet, edge_at, item, one_term, sums_add, terms_tie }
+import ./node_set { NodeSet }
+import ./sums { edge_at, item, one_term, sums_add, terms_tie }
 
 // A graph, and the density that's tried on it.
 pub spec data Trial { own_weights: List<Int>, edges: List<Edge>, candidate: Fraction }
@@ -63,7 +64,7 @@ pub spec fn Trial.is_cut(self, shares: [Int], dense: NodeSet) -> Bool {
 
 pub spec fn Trial.weight(self, set: NodeSet) -> Int {
   range_list(0, @own_weights.size).sum(node => set.pick(node, item(@own_weights, node)))
-    + range_list(0, @edges.size).sum(at => set.weight_of(edge_at(@edges, at)))
+    + set.weight(@edges)
 }
 
 // How far a set's weight is above what the candidate would give it, scaled as shares are.

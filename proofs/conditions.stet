@@ -70,7 +70,7 @@ pub spec fn Evidence.is_tier(self, edges: [Edge], tier: Int, layer: Layer) -> Bo
     and @lists_tier(tier, layer.nodes, @tiers.size)
     and layer.weight == @tier_weight(edges, tier)
     and layer.density == @levels[tier]
-    and layer.density.numerator * layer.nodes.size == layer.weight * layer.density.denominator
+    and is_density(layer.density, layer.weight, layer.nodes)
 }
 
 pub spec fn Evidence.supports(self, edges: [Edge], forced: [Int], layers: [Layer]) -> Bool {
@@ -82,10 +82,4 @@ pub spec fn Evidence.supports(self, edges: [Edge], forced: [Int], layers: [Layer
     and @shares_fit(edges)
     and @is_balanced(edges, forced, layers.size)
     and every tier, layer in layers { @is_tier(edges, tier, layer) }
-}
-
-proof fn one_listing(evidence: Evidence, tier: Int, nodes: [Int], others: [Int]) {
-  require evidence.lists_tier(tier, nodes, evidence.tiers.size)
-  require evidence.lists_tier(tier, others, evidence.tiers.size)
-  claim nodes == others
 }

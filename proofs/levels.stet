@@ -4,7 +4,7 @@ part of search
 
 spec fn gain(edges: [Edge], level: Fraction, set: NodeSet) -> Int {
   opaque
-  weight_inside(edges, set) * level.denominator - level.numerator * set.count()
+  set.weight(edges) * level.denominator - level.numerator * set.count()
 }
 
 // Whether all of a span's layers are less dense than this.
@@ -34,9 +34,7 @@ spec fn Piece.lead(self, level: Fraction) -> Int {
 spec fn Piece.size(self) -> Int { @forced.size + @nodes.size }
 
 spec fn Piece.total(self) -> Int {
-  @forced_weight
-    + weight_inside(@span.edges, @span.through)
-    - weight_inside(@span.edges, @span.before)
+  @forced_weight + @span.through.weight(@span.edges) - @span.before.weight(@span.edges)
 }
 
 // Whether a piece is fit to be cut.
@@ -72,7 +70,7 @@ proof fn nothing_weighs_nothing(piece: Piece) {
   if piece.cut_at is none {
     filter_is_listing(span.node_count(), node => span.before.has(node))
     prove every node in 0..span.node_count() { not span.before.has(node) }
-    prove weight_inside(span.edges, span.before) == 0
+    prove span.before.weight(span.edges) == 0
   }
 }
 

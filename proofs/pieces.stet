@@ -37,10 +37,6 @@ spec fn Span.own_weight(self, node: Int) -> Int {
   range_list(0, @edges.size).sum(id => @owned(node, id))
 }
 
-spec fn weight_inside(edges: [Edge], set: NodeSet) -> Int {
-  range_list(0, edges.size).sum(id => set.weight_of(edge_at(edges, id)))
-}
-
 // Whether this is the caller's edge, renumbered for the piece.
 spec fn Piece.is_copy(self, edge: Edge, id: Int) -> Bool {
   original = edge_at(@span.edges, id)
@@ -263,7 +259,7 @@ proof fn weight_is_added(piece: Piece, candidate: Fraction, set: NodeSet, positi
 
   spec span = piece.span
   claim piece.trial(candidate).weight(positions)
-    == weight_inside(span.edges, set) - weight_inside(span.edges, span.before)
+    == set.weight(span.edges) - span.before.weight(span.edges)
 
   own_weights_are_added(piece, set, positions)
   inner_weights_are_added(piece, set, positions)
@@ -372,12 +368,12 @@ spec fn Piece.is_whole(self, node_count: Int) -> Bool {
 spec fn Piece.counts_forced(self) -> Bool {
   if @cut_at is not none { return @forced.size == 0 and @forced_weight == 0 }
   @forced == range_list(0, @span.node_count()).filter(node => @span.before.has(node))
-    and @forced_weight == weight_inside(@span.edges, @span.before)
+    and @forced_weight == @span.before.weight(@span.edges)
 }
 
 proof fn weight_is_in_range(node_count: Int, edges: [Edge], set: NodeSet) {
   require is_valid(node_count, edges, [])
-  claim 0 <= weight_inside(edges, set) <= Int.max_value()
+  claim 0 <= set.weight(edges) <= Int.max_value()
 
   parts_are_light(node_count, edges, edges.size, id => set.weight_of(edge_at(edges, id)))
 }
@@ -389,9 +385,8 @@ proof fn piece_is_light(piece: Piece) {
   claim is_graph(piece.own_weights.size, piece.edges)
     and every weight in piece.own_weights { weight >= 0 }
   claim piece.own_weights.sum() + piece.edges.sum(edge => edge.weight)
-    == weight_inside(span.edges, span.through) - weight_inside(span.edges, span.before)
-  claim weight_inside(span.edges, span.before) >= 0
-    and weight_inside(span.edges, span.through) <= Int.max_value()
+    == span.through.weight(span.edges) - span.before.weight(span.edges)
+  claim span.before.weight(span.edges) >= 0 and span.through.weight(span.edges) <= Int.max_value()
 
   piece_lists_its_span(piece)
   all = NodeSet.filled(piece.nodes.size, true)

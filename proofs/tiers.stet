@@ -15,12 +15,10 @@ spec fn Findings.node_count(self) -> Int { @forced.flags.size }
 
 spec fn Span.is_layer(self, layer: Layer, level: Fraction, is_first: Bool) -> Bool {
   opaque
-  layer.weight
-      == weight_inside(@edges, @through)
-        - (if is_first { 0 } else { weight_inside(@edges, @before) })
+  layer.weight == @through.weight(@edges) - (if is_first { 0 } else { @before.weight(@edges) })
     and layer.density == level
     and layer.nodes.size > 0
-    and level.numerator * layer.nodes.size == layer.weight * level.denominator
+    and is_density(level, layer.weight, layer.nodes)
 }
 
 // Whether a span starts after the forced nodes and the first `count` tiers.
