@@ -1,13 +1,16 @@
 // Rules that compare two calls.
 
 import ./densest { Edge, Limit, extract, knots }
-import ./gathering { higher_limit_keeps_nodes, met_limit_changes_nothing }
+import ./gathering {
+  higher_limit_keeps_nodes, met_limit_changes_nothing, met_limit_leaves_something,
+}
 
 // A limit never adds a node, and one that the extract already meets changes nothing.
 pub fn limit_only_removes(node_count: Size, edges: [Edge], chosen: [Int], limit: Limit) -> Bool {
   claim result
 
   whole = extract(node_count, edges, chosen) catch _ { return true }
+  proof met_limit_leaves_something(knots(node_count, edges), chosen, limit)
   limited = extract(node_count, edges, chosen, limit) catch _ { return whole.nodes.size > limit }
   if whole.nodes.size > limit { return limited.nodes.all(node => whole.nodes.has(node)) }
 

@@ -163,6 +163,18 @@ proof fn root_is_reached(knots: [Knot], is_reached: [Bool], at: Int) {
   if knots[at].links.size > 0 { root_is_reached(knots, is_reached, knots[at].links[0].knot) }
 }
 
+// The top knot is part of the whole extract, so it fits if that does.
+pub proof fn met_limit_leaves_something(knots: [Knot], chosen: [Int], limit: Limit) {
+  claim not 0 < needed_size(knots, chosen) <= limit or leaves_something(knots, chosen, limit)
+
+  needed = needed_knots(knots, chosen)
+  if needed.find(true) is some(top) {
+    size_starts_at_top(knots, needed, top, knots.size)
+  } else {
+    unmarked_add_nothing(knots, needed, 0, knots.size)
+  }
+}
+
 pub proof fn met_limit_changes_nothing(
   edges: [Edge],
   knots: [Knot],
