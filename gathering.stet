@@ -11,7 +11,8 @@ import ./fraction { Fraction, one_lowest_form }
 import ./input { Edge, Limit, Problem, is_valid }
 import ./knot { Knot, Link, are_orderly, roots_rank_first, weight_inside }
 import ./lists {
-  filter_is_listing, is_ascending, is_listing, listing_is_counted, one_ascending_order,
+  filter_is_listing, is_ascending, is_listing, is_real_size, listing_is_counted,
+  one_ascending_order,
 }
 import ./partition { are_owners, is_partition, owners }
 import ./sums { item }

@@ -1,4 +1,10 @@
-// Ascending lists, which is how the claims write a set of nodes. Only claims and proofs use these.
+// Terms and lemmas about lists, mostly the ascending ones that stand for sets of nodes. Only claims
+// and proofs use these.
+
+// Whether a running program could have a list of this size. This is Stet's limit on every list, and
+// not ours on a graph, so code always meets it. A lemma's lists can be longer, so a lemma has to
+// require this before it can use one as a case of `every side: List<Int>` or the like.
+pub spec fn is_real_size(size: Int) -> Bool { size <= 1 << 48 }
 
 pub spec fn is_ascending(numbers: [Int]) -> Bool {
   every j in 0..numbers.size {

@@ -11,7 +11,7 @@ import ./knot {
 import ./layer {
   Layer, added_weight, beats, densities_fall, is_added, is_allowed, is_densest, is_taken,
 }
-import ./lists { filter_ascends, is_ascending, overlap_is_mutual }
+import ./lists { filter_ascends, is_ascending, is_real_size, overlap_is_mutual }
 import ./partition {
   are_owners, components, is_component, is_cut_off, is_partition, owners, sets_are_disjoint,
 }

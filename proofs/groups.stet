@@ -35,7 +35,7 @@ proof fn component_is_knot(
   }
 
   require is_component(binding, nodes), every node in nodes { 0 <= node < layer_of.size }
-  require nodes.size <= 1 << 48, layer_of.size <= 1 << 48
+  require is_real_size(nodes.size), is_real_size(layer_of.size)
   claim is_knot(edges, layers, layer_of[nodes[0]], nodes)
 
   // No binding edge leaves a layer, so none leaves the part that's in the first node's layer.
@@ -54,7 +54,7 @@ proof fn component_is_knot(
 // The limits on `side` are those of any List<Int> that code can hold.
 proof fn side_is_all_or_none(edges: [Edge], nodes: [Int], side: [Int]) {
   require is_component(edges, nodes), is_cut_off(edges, side)
-  require side.size <= 1 << 48, every node in side { 0 <= node <= Int.max_value() }
+  require is_real_size(side.size), every node in side { 0 <= node <= Int.max_value() }
   claim every node in nodes { side.has(node) == side.has(nodes[0]) }
 }
 

@@ -37,7 +37,7 @@ proof fn reached_nodes_are_right(
 ) {
   require are_owners(knot_of, knots.map(knot => knot.nodes)), are_starts(knot_of, chosen, starts)
   require every knot in knots { knot.nodes.size > 0 }
-  require knots.size <= 1 << 48, is_kept.size == knots.size, covers(knots, starts, is_kept)
+  require is_real_size(knots.size), is_kept.size == knots.size, covers(knots, starts, is_kept)
   require every at, is_in in is_kept { not is_in or is_reachable(knots, starts, at) }
   require is_listing(nodes, knot_of.size, node => is_marked(is_kept, item(knot_of, node)))
   claim backs_up(knots, chosen, nodes)
@@ -62,7 +62,8 @@ proof fn rival_has_reachable(
 ) {
   require are_owners(knot_of, knots.map(knot => knot.nodes)), are_starts(knot_of, chosen, starts)
   require every knot in knots { knot.nodes.size > 0 }
-  require 0 <= at < knots.size <= 1 << 48,
+  require 0 <= at < knots.size,
+    is_real_size(knots.size),
     is_reachable(knots, starts, at),
     backs_up(knots, chosen, rival)
   claim has_all(rival, knots[at])

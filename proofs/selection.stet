@@ -44,7 +44,7 @@ proof fn reached_are_needed(
   is_reached: [Bool],
 ) {
   require are_owners(knot_of, knots.map(knot => knot.nodes)), are_starts(knot_of, chosen, starts)
-  require are_sets(knots), knots.size <= 1 << 48, knot_of.size <= 1 << 48
+  require are_sets(knots), is_real_size(knots.size), is_real_size(knot_of.size)
   require is_reached.size == knots.size, covers(knots, starts, is_reached)
   require every at, is_in in is_reached { not is_in or is_reachable(knots, starts, at) }
   claim marks_needed(knots, knot_of, chosen, is_reached)
