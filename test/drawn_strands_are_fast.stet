@@ -3,8 +3,8 @@
 // more of them, raise `seed_count`.
 import densest { Edge }
 import random
-import tasks
 import ../bench/strands { grid, ladder }
+import ./checks { Checks }
 
 const ladder_size = 360_000
 const grid_size = 900_000
@@ -14,7 +14,7 @@ const limit = 15s
 type Listing = as_made | reversed | shuffled | renumbered
 
 fn main() -> u8 {
-  var code: u8 = 0
+  var checks = Checks()
   for seed in 0..seed_count {
     var rng = random.new(u64(seed))
     (node_count, made) = if seed % 2 == 0 {
@@ -25,17 +25,10 @@ fn main() -> u8 {
 
     edges = Listing.all[seed / 2 % 4].apply(node_count, made, edit rng)
     forced: List<Int> = if seed % 3 == 2 { [0, node_count / 3] } else { [] }
-
-    // The limit is on processor time, so a busy machine doesn't use it up.
-    tasks.isolated(limits: tasks.Limits { cpu: :total(limit) }, () => {
-      _ = densest.layers(node_count, edges, forced)
-    }) catch tasks.StopReport(report) {
-      Log.line("seed {seed}: {report}")
-      code = 1
-    }
+    checks.run_within(limit, "seed {seed}", () => { _ = densest.layers(node_count, edges, forced) })
   }
 
-  code
+  checks.exit_code()
 }
 
 fn draw_ladder(edit rng: random.Rng) -> List<Edge> {

@@ -1,29 +1,18 @@
 // Checks `knots` and `extract` with hundreds of thousands of knots, links and chosen nodes. Each
 // call takes about a second at most, and would take minutes if its time were quadratic in those.
 import densest { Edge, Extract, Fraction, Link }
-import tasks
+import ./checks { Checks, confirm }
 
 const node_count = 200_000
 const limit = 20s
 
 type Case = chain | climbing_chain | one_holds_all | one_hangs_on_all | long_knot | no_edges
-type Mistake { description: Text }
 
 fn main() -> u8 {
-  for case in Case.all {
-    // The limit is on processor time, so a busy machine doesn't use it up.
-    tasks.isolated(limits: tasks.Limits { cpu: :total(limit) }, () => case.run()) catch failure {
-      match failure {
-        Mistake(mistake) => Log.line("{case.name}: {mistake.description}")
-        densest.Problem(problem) => Log.line("{case.name}: {problem}")
-        tasks.StopReport(report) => Log.line("{case.name}: {report}")
-      }
+  var checks = Checks()
+  for case in Case.all { checks.run_within(limit, case.name, () => case.run()) }
 
-      return 1
-    }
-  }
-
-  0
+  checks.exit_code()
 }
 
 fn Case.run(self) {
@@ -116,7 +105,3 @@ fn try_counts(edges: [Edge], knots: Int, links: Int, extracted: Int) {
 }
 
 fn loop_at(node: Int, weight: Int) -> Edge { Edge { a: node, b: node, weight } }
-
-fn confirm(is_right: Bool, subject: Str) {
-  if not is_right { fail Mistake { description: "{subject} is wrong" } }
-}

@@ -2,24 +2,22 @@
 // to the limit. The package checks that each answer is the densest.
 import densest { Edge, Layer }
 import ../bench/shapes { Shape }
+import ./checks { Checks, Mistake }
 
 const node_count = 50_000
-
-type Mistake { description: Text }
 
 fn main() -> u8 {
   every_third = List<Int>.filled_by(node_count / 3, at => 3 * at)
   forced_sets = [List<Int>(), [node_count - 1, 7, node_count / 2], every_third]
+  var checks = Checks()
   for shape in Shape.all {
+    edges = shape.edges(node_count)
     for forced in forced_sets {
-      try_weights(shape.edges(node_count), forced) catch Mistake(mistake) {
-        Log.line("{shape.name}, with {forced.size} forced nodes: {mistake.description}")
-        return 1
-      }
+      checks.run("{shape.name}, with {forced.size} forced nodes", () => try_weights(edges, forced))
     }
   }
 
-  0
+  checks.exit_code()
 }
 
 fn try_weights(edges: [Edge], forced: [Int]) {
