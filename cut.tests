@@ -1,5 +1,5 @@
 import random
-import ./bench/strands { grid, ladder }
+import ./bench/lattices { grid, ladder }
 
 const triangle_with_tail = [
   Edge { a: 0, b: 1, weight: 2 },

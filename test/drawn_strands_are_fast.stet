@@ -3,7 +3,7 @@
 // more of them, raise `seed_count`.
 import densest { Edge }
 import random
-import ../bench/strands { grid, ladder }
+import ../bench/lattices { grid, ladder }
 import ./checks { Checks }
 
 const ladder_size = 360_000

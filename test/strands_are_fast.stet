@@ -1,7 +1,7 @@
 // Checks ladders with light rungs and grids that are heavier one way, in each of the four calls.
 // Each call takes a second or two, and with only a spanning forest for a head start, up to minutes.
 import densest { Edge, Fraction }
-import ../bench/strands { grid, ladder }
+import ../bench/lattices { grid, ladder }
 import ./checks { Checks, Mistake }
 
 const limit = 15s

@@ -1,5 +1,6 @@
 import densest { Edge }
 import random
+import ../bench/lattices { lattice }
 import ./model
 
 fn expect_agreement(node_count: Size, edges: [Edge], forced: [Int] = []) {
@@ -70,17 +71,11 @@ test "every limit, on random trees whose links often point down the ranking" (se
 
 // The rungs differ, and some weigh nothing, so they can't all take an even part.
 test "random ladders and grids of heavy chains" (seed: u64) {
-  var rng = random.new(seed), edges = List<Edge>()
+  var rng = random.new(seed)
   (width, light) = (2 + rng.below(3), [1, 10, Int.max_value() / 100][rng.below(3)])
-  for a in 0..9 {
-    if a >= width {
-      edges.push(Edge { a, b: a - width, weight: 6 * light + rng.below(2 * light) })
-    }
-
-    if a % width > 0 {
-      edges.push(Edge { a, b: a - 1, weight: rng.below(light + 1) })
-    }
-  }
+  var edges = lattice(9, width, [:down, :across], direction => {
+    if direction is :down { 6 * light + rng.below(2 * light) } else { rng.below(light + 1) }
+  })
 
   rng.shuffle(edit edges)
   expect_agreement(9, edges, List.filled_by(rng.below(3), _ => rng.below(9)))
