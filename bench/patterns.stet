@@ -2,6 +2,7 @@
 // carry weight a long way, whatever the pattern is.
 import densest { Edge }
 import random
+import ./scrambling { scramble }
 
 // Which node an edge goes to. A hub is the first node of its part of the graph.
 type Reach = back(Int) | within(Int) | hub(parts: Int) | anywhere
@@ -29,11 +30,8 @@ pub fn edges(seed: u64, node_count: Size) -> List<Edge> {
     }
   }
 
-  if rng.chance(0.5) { return edges }
-  var renamed = List<Int>.filled_by(node_count, node => node)
-  rng.shuffle(edit renamed)
-  rng.shuffle(edit edges)
-  edges.map(edge => Edge { ..edge, a: renamed[edge.a], b: renamed[edge.b] })
+  if not rng.chance(0.5) { _ = scramble(node_count, edit edges, edit rng) }
+  edges
 }
 
 fn draw_rule(edit rng: random.Rng) -> Rule {

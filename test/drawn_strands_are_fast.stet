@@ -4,6 +4,7 @@
 import densest { Edge }
 import random
 import ../bench/lattices { grid, ladder }
+import ../bench/scrambling { scramble }
 import ./checks { Checks }
 
 const ladder_size = 360_000
@@ -53,12 +54,7 @@ fn Listing.apply(
     :as_made => {}
     :reversed => edges.reverse()
     :shuffled => rng.shuffle(edit edges)
-    :renumbered => {
-      var renamed = List<Int>.filled_by(node_count, node => node)
-      rng.shuffle(edit renamed)
-      rng.shuffle(edit edges)
-      for edit edge in edges { (edge.a, edge.b) = (renamed[edge.a], renamed[edge.b]) }
-    }
+    :renumbered => _ = scramble(node_count, edit edges, edit rng)
   }
 
   edges

@@ -3,6 +3,7 @@
 // two of those: that numbering doesn't matter, and that an extract stands by itself.
 import densest { Edge, Fraction, Knot, Link }
 import random
+import ../bench/scrambling { scramble }
 import ../bench/shapes { Shape }
 
 test "each edge counts in one layer, and find gives the first" {
@@ -22,10 +23,8 @@ test "the layers don't depend on how the graph is numbered or listed" (seed: u64
     Edge { a: rng.below(node_count), b: rng.below(node_count), weight: 1 + rng.below(heaviest) }
   })
 
-  var renamed = List<Int>.filled_by(node_count, node => node)
-  rng.shuffle(edit renamed)
-  var other_edges = edges.map(edge => Edge { ..edge, a: renamed[edge.b], b: renamed[edge.a] })
-  rng.shuffle(edit other_edges)
+  var other_edges = edges.map(edge => Edge { ..edge, a: edge.b, b: edge.a })
+  renamed = scramble(node_count, edit other_edges, edit rng)
 
   var expected = densest.layers(node_count, edges, forced)
   for edit layer in expected {
