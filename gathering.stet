@@ -96,8 +96,6 @@ fn Selection.nodes(self) -> List<Int> {
 
   var nodes = List<Int>()
   for node, knot in @knot_of {
-    invariant is_listing(nodes, node, each => @has(each))
-
     if @is_kept[knot] { nodes.push(node) }
   }
 
@@ -112,7 +110,6 @@ fn Selection.weight(self, edges: [Edge]) -> Int {
 
   var weight = 0
   for done, edge in edges {
-    invariant weight == edges[..done].sum(each => @weight_of(each))
     invariant 0 <= weight <= edges[..done].sum(each => each.weight)
 
     if @is_kept[@knot_of[edge.a]] and @is_kept[@knot_of[edge.b]] { weight += edge.weight }

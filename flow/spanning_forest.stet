@@ -32,8 +32,6 @@ fn Network.spanning_forest(self) -> List<Int> {
 
   var forest = Forest(@node_count)
   for root in 0..@node_count {
-    invariant forest.is_in(self)
-
     if forest.reach(root) { @grow_tree(root, edit forest) }
   }
 
@@ -52,8 +50,6 @@ fn Network.grow_tree(self, root: Int, edit forest: Forest) {
     decreases forest.most_arcs() - done
 
     for at in @first_arc[node]..@first_arc[node + 1] {
-      invariant forest.is_in(self) and forest.most_arcs() == (old forest).most_arcs()
-
       if forest.reach(@arcs[at].target) { forest.arcs.push(at) }
     }
 

@@ -75,8 +75,6 @@ fn Network.forest_of_strands(self, is_rung: [Bool]) -> List<Int> {
 
   var forest = Forest(@node_count), rungs = Deque<Int>()
   for root in 0..@node_count {
-    invariant forest.is_in(self) and every at in rungs { 0 <= at < @arcs.size }
-
     if forest.reach(root) { @grow_strand(root, is_rung, edit forest, edit rungs) }
     while rungs.pop_front() is some(rung) {
       invariant forest.is_in(self) and every at in rungs { 0 <= at < @arcs.size }
@@ -110,12 +108,9 @@ fn Network.grow_strand(
   var node = entry, done: Int = forest.arcs.size
   loop {
     invariant forest.is_in(self) and forest.most_arcs() == (old forest).most_arcs()
-    invariant every at in rungs { 0 <= at < @arcs.size }
     decreases forest.most_arcs() - done
 
     for at in @first_arc[node]..@first_arc[node + 1] {
-      invariant forest.is_in(self) and forest.most_arcs() == (old forest).most_arcs()
-
       if is_rung[at] {
         rungs.push_back(at)
       } else if forest.reach(@arcs[at].target) {

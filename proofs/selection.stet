@@ -50,7 +50,6 @@ proof fn reached_are_needed(
   claim marks_needed(knots, knot_of, chosen, is_reached)
 
   nodes = range_list(0, knot_of.size).filter(node => is_marked(is_reached, item(knot_of, node)))
-  filter_is_listing(knot_of.size, node => is_marked(is_reached, item(knot_of, node)))
   reached_nodes_are_right(knots, knot_of, chosen, starts, is_reached, nodes)
 }
 
