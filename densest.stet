@@ -1,5 +1,6 @@
 // Finds the set of a graph's nodes that has the most edge weight per node, exactly, and divides
-// the rest into layers of falling density. Nodes are numbered from 0.
+// the rest into layers of falling density. It also ranks the knots, which are the layers' connected
+// parts, and extracts those that back up some chosen nodes. Nodes are numbered from 0.
 
 pub module
 

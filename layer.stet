@@ -1,4 +1,4 @@
-// What a caller gets back.
+// What a caller gets back from `find` and `layers`.
 
 import ./fraction { Fraction, is_density }
 import ./input { Edge }
