@@ -1,9 +1,14 @@
 # densest
-A Stet package that finds the set of a graph's nodes with the most edge weight per node, exactly, and divides the rest into layers of falling density. It also ranks the separate knots in those layers, and extracts the part around a node. It tests candidate densities with minimum cuts, in whole numbers throughout.
+This Stet package finds the busiest group in a network, such as the people who call each other most or the accounts that trade most among themselves. It's for analysts who need an answer that they can defend, so the answer is exact, and is proved to be the best one.
 
-Add it to your program, where DIR is this folder:
+You give it a graph whose edges have whole-number weights. It returns the *densest* set of nodes, which is the one with the most edge weight per node. It can also divide the rest of the graph into layers of falling density, rank the separate groups in those layers, and extract the part that backs up a finding about a node.
+
+## Finding the densest set
+Run this in your program's folder, where DIR is the folder that holds this package. It takes a minute or two the first time.
 
     stet add DIR graphs/densest
+
+Then put this in src/main.stet, and run it with `stet run src/main.stet`.
 
 ```stet
 import graphs/densest { Edge }
@@ -27,14 +32,14 @@ fn main() {
   for layer in densest.layers(5, edges) { Console.print("{layer.nodes} at {layer.density}") }
 }
 ```
-demo/main.stet does the same for nodes that have names.
+demo/main.stet does the same for nodes that have names. To try it, run `stet run demo/main.stet` in this folder.
 
 | Call | What it returns |
 |-|-|
 | `find(node_count, edges, forced = [])` | The densest set that has all the forced nodes, as a `Layer`. If several tie, it's their union. |
 | `layers(node_count, edges, forced = [])` | That set, then the densest set of the nodes that are left, and so on until none are. |
 | `knots(node_count, edges, forced = [])` | Every connected part of every layer, as a ranked list of `Knot`s. |
-| `extract(node_count, edges, chosen, limit = none)` | The chosen nodes' knots, the knots that those link to, and so on, as one `Extract`. With a limit, it's cut down to at most that many nodes. |
+| `extract(node_count, edges, chosen, limit = none)` | The chosen nodes' knots, the knots that those link to, and so on, as one `Extract`. With a limit, it's trimmed to at most that many nodes. |
 
 A `Layer` has its `nodes` in ascending order, its `weight`, which includes its edges to earlier layers, and its `density`. That's a `Fraction` in lowest terms, with `numerator`, `denominator`, `is_below(other)` and `to_float()`.
 
@@ -89,46 +94,40 @@ Knots are ranked by own density, highest first. Ties go to the earlier layer, an
 
 An `Extract` has its `nodes` in ascending order, the `weight` of all the edges among them, and its `density`. Its `left_out` lists the chosen nodes that a limit left out, ascending and each once.
 
-**Give a limit** if an extract could be too large to hand over. That's the most nodes that it may have, as a `Limit`, which is an Int from 0 up. While an extract is over it, the lowest-ranked of its knots that none of its remaining knots links to is left out. That may free a knot of any rank, so they're all looked at again each time. It stops as soon as it fits, and what remains still stands by itself. Holding a chosen node doesn't protect a knot, and none is put back to fill spare room. Knots go whole, so one large knot can still leave an extract well short of its limit. If even its top knot is too large, the call fails with `:limit_too_low`. A negative limit isn't a `Limit`, so like a negative `node_count`, it panics in your own code before the call.
+### Limiting an extract
+Give a `limit` if an extract could be too large to hand over. That's the most nodes that it may have. The extract is then trimmed in these steps:
 
-## What you can rely on
-**These rules are proved,** on every input.
-- Each of the four calls ends, with an answer or a `Problem`. It doesn't panic or overflow.
-- A call fails only for the reasons above, and always does when one applies. The `Problem` names a fault that the input really has. If there are several, it's the first in the order that NOTES.md gives.
-- The first layer, which is what `find` returns, has every forced node, and no set that has them all is denser.
-- Each later layer is the densest set of the nodes that were left, counting its edges to the earlier layers.
-- When several sets tie to be the next layer, that layer is their union. For the first layer, only sets that have every forced node count.
-- Each layer's weight is right, and its density is exactly that weight divided by its size.
-- `layers` puts every node in exactly one layer, and the densities strictly fall, with or without forced nodes.
-- `knots` puts every node in exactly one knot, which is part of the layer that it names. A knot is all in one piece, and no positive weight joins two knots of one layer.
-- Each knot's weights, densities, links and rank are as described above, and every edge's weight is counted exactly once, in an own weight or a link.
-- Without forced nodes, each knot's density is exactly its layer's.
-- Without a limit, an extract has the chosen nodes' knots, all that their links lead to, and nothing else.
-- With a limit, it loses just the knots that "Give a limit" says it does. The limit is refused if the extract's highest-ranked knot doesn't fit, and not otherwise.
-- An extract never has more nodes than its limit. It has each knot whole or not at all, and never without those that it links to. Its weight and density are right.
-- An extract that's been cut down is short of its limit by less than one of the knots that it lost.
-- A limit never adds a node, and one that the extract already meets changes nothing. Raising a limit never takes a node out, or gets the call refused.
-- Each chosen node is either in the extract or listed as left out, and never both. No other node is listed.
+1. If it fits, nothing more is left out.
+2. Otherwise, of its knots that none of its remaining knots links to, the lowest-ranked one is left out.
+3. That may free a knot of any rank, so it starts again from step 1.
 
-The proofs don't say how long a call takes or how much memory it needs. A graph that's too large for memory stops the program, and doesn't give a `Problem`. Each node takes about 70 bytes even if it has no edges, or about 230 in `knots` and `extract`, so number your nodes without large gaps, as the demo does. The layers are also checked as they're made, in linear time, against the flows that the search leaves. That check is proved to pass.
+Holding a chosen node doesn't protect a knot. Knots go whole, and none is put back to fill spare room, so one large knot can leave an extract well short of its limit. If even the extract's highest-ranked knot is too large, the call fails with `:limit_too_low`.
 
-**These are only tested.**
-- An extract stands by itself. If you keep only its nodes, renumbered in order, and the edges among them, you get the same knots, with the same weights and densities. Layers and links are renumbered too. That's tried on random graphs of up to 60 nodes, with every limit and with none, and on twenty shapes of 300 with none.
-- The wording of each `Problem`, and how a `Fraction` is printed or turned into a float.
-- Speed. There are limits on processor time for six paths and trees of 500,000 nodes, five long graphs with cycles of 200,000, and sixteen random patterns of 150,000. `knots` and `extract` have them for five graphs of 200,000, and an extract with a limit for two. All four calls have them for six ladders with light rungs and grids that are heavier one way, of up to a million nodes, and `layers` for 24 more that are drawn at random. Other graphs may be slower.
+A `Limit` is an Int from 0 up. So a negative one, like a negative `node_count`, panics in your own code before the call.
 
-The tests also compare the package with trying every set, on all simple graphs of five nodes and on random weighted ones of up to nine. They run `find` and `layers` on twenty shapes of 50,000 nodes, with and without forced nodes, and with weights that add up to exactly the limit.
+## What is proved
+These rules are proved for every input.
 
-`stet add` takes a minute or two the first time. It proves only some of the claims again on your machine, and `stet prove deps` proves them all. It counts 4 guards and 10 loops as unproved, and says that claims may rule those out. To use the claims that do, write `claim never panics` and `claim terminates` on your function that calls the package. A program that says `must not panic` or `must terminate` can't use it yet.
+- **Every call ends,** without a panic or an overflow. It fails just when one of the reasons above applies, and its `Problem` names a fault that the input really has. NOTES.md says which comes first if there are several.
+- **Each layer is the densest** set of the nodes that were left, or the union of those that tie. For the first layer, which `find` returns, only sets that have every forced node count.
+- **The layers divide the graph.** Every node is in exactly one, their weights and densities are exact, and the densities strictly fall.
+- **The knots divide the layers.** Every node is in exactly one knot, and each knot's nodes, weights, densities, links and rank are as described above. Every edge's weight is counted exactly once. Without forced nodes, each knot is exactly as dense as its layer.
+- **An extract has just the knots that it should.** Those are the chosen nodes' knots and all that their links lead to, less any that the steps for a limit leave out. It never has part of a knot, or a knot without those that it links to. Its weight and density are exact, and it lists just the chosen nodes that it lacks.
+- **A limit is kept.** An extract never has more nodes than its limit, and one that was trimmed is short of it by less than one of the knots that it lost. A limit that the extract already meets changes nothing. Raising or removing a limit never takes a node out, or gets the call refused.
 
-| To read | See |
-|-|-|
-| The claims, and the terms that they use | densest.stet, proved.stet, layer.stet, knot.stet, extract.stet, partition.stet and input.stet |
-| Why an answer that passes the check is right | evidence.stet and its parts in proofs/ |
-| Why the flow ends in a minimum cut | cut.stet, its parts and trial.stet |
-| Why the search ends and passes the check | search.stet and its parts |
-| Why the knots and extracts are right | partition.stet, ranking.stet, gathering.stet and their parts |
-| A file's code without its proofs | `stet doc FILE --code` |
+The layers are also checked on every call, in linear time, and that check is proved to pass.
+
+## What is only tested
+- **An extract stands by itself.** If you keep only its nodes, renumbered in order, and the edges among them, you get the same knots, with the same weights and densities. Layers and links are renumbered too. This is tested on generated graphs, with and without limits.
+- **Messages are worded correctly.** Tests cover the wording of each `Problem`, and how a `Fraction` is printed or turned into a float.
+- **Common graphs are quick.** Tests limit the processor time for large paths, trees, ladders, grids and repeating patterns, and for graphs with very many knots. Other graphs may be slower.
+
+The tests also compare all four calls with a slow model that tries every set, on small graphs.
+
+Nothing is proved about memory. A graph that's too large for it stops the program, and doesn't give a `Problem`. Each node takes about 70 bytes even if it has no edges, or about 230 in `knots` and `extract`, so number your nodes without large gaps, as the demo does.
+
+## Using the proofs in your program
+`stet add` proves only some of the claims again on your machine, and `stet prove deps` proves them all. `stet add` also counts some guards and loops as unproved, and says that claims may rule those out. To use the claims that do, write `claim never panics` and `claim terminates` on your function that calls the package. A program that says `must not panic` or `must terminate` can't use it yet.
 
 ## Speed
 bench/main.stet gave these times on one core, for a million nodes. Its memory peaked at 900 MB.
@@ -154,4 +153,29 @@ Another machine may take half as long. `knots` and `extract` run `layers`, and t
 
 The time for such a graph can depend on how it's numbered and listed, and it grows faster than the graph does. From half a million nodes to four million, a ladder with heavy rungs, a fan and a path with repeated edges took 7 to 14 times as long, so those take minutes too at that size.
 
-Full grids that have one weight across and another down took at most 4 s, in each of some 300 sizes and listings of up to a million nodes. Ladders of two to four heavy rails with light rungs mostly took a second or two. The slowest of some 550 took 11 s for half a million nodes, and 33 s for 900,000, both with forced nodes.
+Full grids that have one weight across and another down take a few seconds at a million nodes. So do most ladders of heavy rails with light rungs, but some take half a minute, especially with forced nodes.
+
+## Working on the package
+The package tests candidate densities with minimum cuts, in whole numbers throughout. To check a change, run `stet prove --thorough`, and then `stet test --thorough --scripts`.
+
+- tests/ has the tests of the four calls: worked examples, the slow model and generated graphs. A module's own tests are in the .tests file beside it.
+- test/ has the scripts that check large graphs and limit their processor time, which only run with `--scripts`.
+- bench/ has the benchmark, and makes the large graphs that the tests use too.
+
+The benchmark takes a number of nodes, and one of the shapes in bench/shapes.stet. Without a shape, it times them all.
+
+    stet build bench/main.stet -o tmp/bench
+    tmp/bench 100000 grid
+
+| To read | See |
+|-|-|
+| The claims | densest.stet and proved.stet |
+| What a right answer is | input.stet, layer.stet, knot.stet and extract.stet |
+| How the layers are found | search.stet |
+| How a minimum cut is found | cut.stet and its parts in flow/, with its terms in trial.stet |
+| How the layers are checked | evidence.stet |
+| How the knots are found and ranked | ranking.stet and partition.stet |
+| How an extract is gathered and trimmed | gathering.stet |
+| The longer proofs | proofs/, where each file names the module that it's part of |
+| The terms and lemmas that proofs share | lists.stet, node_set.stet, sums.stet and fraction.stet |
+| A file's code without its proofs | `stet doc FILE --code` |
