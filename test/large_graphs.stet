@@ -1,20 +1,17 @@
-// Divides a large graph of each shape, with and without forced nodes, and with weights that add up
-// to the limit. The package checks that each answer is the densest.
+// Divides a large graph of each shape, also with weights that add up to the limit. The package
+// checks that each answer is the densest. Each choice of forced nodes has its own script, which
+// keeps a script under a minute.
 import densest { Edge, Layer }
 import ../bench/shapes { Shape }
 import ./checks { Checks, Mistake }
 
-const node_count = 50_000
+pub const node_count = 50_000
 
-fn main() -> u8 {
-  every_third = List<Int>.filled_by(node_count / 3, at => 3 * at)
-  forced_sets = [List<Int>(), [node_count - 1, 7, node_count / 2], every_third]
+// Returns the script's exit code.
+pub fn try_shapes(forced: [Int]) -> u8 {
   var checks = Checks()
   for shape in Shape.all {
-    edges = shape.edges(node_count)
-    for forced in forced_sets {
-      checks.run("{shape.name}, with {forced.size} forced nodes", () => try_weights(edges, forced))
-    }
+    checks.run(shape.name, () => try_weights(shape.edges(node_count), forced))
   }
 
   checks.exit_code()
